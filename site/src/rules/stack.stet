@@ -1,0 +1,179 @@
+// A stack of ice is a pile of blocks on each square of a floor. A pile settles as it melts, so only
+// its top block is ever less than whole.
+import ./melting { Pounds, Sawdust, loss_per_face }
+import ./room { Footprint, Room }
+
+// A whole block weighs a ton.
+pub const block_pounds = 2000
+
+pub type Stack { pub readonly room: Room, pub readonly piles: List<Pounds> }
+  claim @piles.size == @room.squares()
+  claim every pile in @piles { pile <= @room.height * block_pounds }
+
+pub fn Stack.new(room: Room) -> Stack {
+  claim result.weight() == 0 and result.room == room
+
+  Stack { room, piles: List.filled(room.squares(), 0) }
+}
+
+// Claims use this in place of `pounds`, since its sum can't overflow.
+pub spec fn Stack.weight(self) -> Int { @piles.sum() }
+
+pub fn Stack.pounds(self) -> Pounds { @piles.sum() }
+
+pub fn Stack.is_empty(self) -> Bool { @pounds() == 0 }
+
+// The pounds that would still fit under the roof.
+pub fn Stack.space(self) -> Int { @piles.size * (@room.height * block_pounds) - @pounds() }
+
+// A block counts until the last of it has melted. There are none beyond the floor's edge.
+pub fn Stack.blocks_at(self, x: Int, y: Int) -> Int {
+  square = @room.square_at(x, y) else return 0
+  @piles[square].ceil_div(block_pounds)
+}
+
+// The air meets a pile's top, and each side of a block that has no other block against it.
+pub fn Stack.faces_at(self, square: Int) -> Int {
+  claim result >= 0
+
+  (x, y) = @room.position(square)
+  height = @blocks_at(x, y)
+  if height == 0 { return 0 }
+  neighbors = [
+    @blocks_at(x - 1, y),
+    @blocks_at(x + 1, y),
+    @blocks_at(x, y - 1),
+    @blocks_at(x, y + 1),
+  ]
+  1 + neighbors.sum(neighbor => max(0, height - neighbor))
+}
+
+pub fn Stack.exposed_faces(self) -> Int {
+  List.filled_by(@piles.size, square => @faces_at(square)).sum()
+}
+
+// Lets a month pass, and returns the pounds that melted.
+pub fn Stack.melt(edit self, degrees: Int, sawdust: Sawdust) -> Pounds {
+  claim every square, pile in old @piles {
+    @piles[square] == max(0, pile - (old self).faces_at(square) * loss_per_face(degrees, sawdust))
+  }
+
+  claim every square, pile in old @piles { @piles[square] <= pile }
+  claim @weight() == old @weight() - result and @room == old @room
+
+  losses =
+    List.filled_by(@piles.size, square => @faces_at(square) * loss_per_face(degrees, sawdust))
+  var melted = 0
+  for square, loss in losses {
+    invariant melted >= 0 and @weight() == old @weight() - melted
+
+    invariant @room == old @room and @piles.size == losses.size
+    invariant every i, pile in old @piles {
+      @piles[i] == if i < square { max(0, pile - losses[i]) } else { pile }
+    }
+
+    melted += @take_from(square, loss)
+  }
+
+  melted
+}
+
+// Adds as much of the ice as fits, and returns how much that was. The footprint is filled layer by
+// layer, and then each ring around it.
+pub fn Stack.stow(edit self, pounds: Pounds, footprint: Footprint) -> Pounds {
+  claim result == min(pounds, old @space())
+  claim @weight() == old @weight() + result and @room == old @room
+
+  rings = @room.rings(footprint)
+  stowed = min(pounds, @space())
+  var left = stowed
+  while left > 0 {
+    invariant left >= 0 and @weight() + left == old @weight() + stowed
+
+    square = @next_to_fill(rings)
+    added = min(left, block_pounds - @piles[square] % block_pounds)
+    @piles[square] += added
+    left -= added
+  }
+
+  stowed
+}
+
+// The lowest pile in the innermost ring that isn't up to the roof.
+fn Stack.next_to_fill(self, rings: [Int]) -> Int {
+  proved require @weight() < @piles.size * (@room.height * block_pounds)
+  claim 0 <= result < @piles.size and @space_at(result) > 0
+
+  var best = 0
+  for square, pile in @piles {
+    invariant @space_at(best) > 0
+      or @piles[..square].sum() == square * (@room.height * block_pounds)
+
+    if @space_at(square) == 0 { continue }
+    if @space_at(best) == 0 or (rings[square], pile) < (rings[best], @piles[best]) { best = square }
+  }
+
+  best
+}
+
+fn Stack.space_at(self, square: Int) -> Int { @room.height * block_pounds - @piles[square] }
+
+// Takes out up to that much ice, and returns how much there was. It's taken from the outside in,
+// which keeps the rest together.
+pub fn Stack.take_out(edit self, pounds: Pounds) -> Pounds {
+  claim result == min(pounds, old @weight())
+  claim @weight() == old @weight() - result and @room == old @room
+
+  rings = @room.rings(Footprint { length: 2, width: 2 })
+  taken = min(pounds, @pounds())
+  var left = taken
+  while left > 0 {
+    invariant left >= 0 and @weight() - left == old @weight() - taken
+
+    left -= @take_from(@next_to_take(rings), left)
+  }
+
+  taken
+}
+
+fn Stack.next_to_take(self, rings: [Int]) -> Int {
+  var best = 0
+  for square, pile in @piles {
+    if pile > 0 and (@piles[best] == 0 or rings[square] >= rings[best]) { best = square }
+  }
+
+  best
+}
+
+fn Stack.take_from(edit self, square: Int, pounds: Pounds) -> Pounds {
+  taken = min(@piles[square], pounds)
+  @piles[square] -= taken
+  taken
+}
+
+pub fn Stack.restack(edit self, footprint: Footprint) {
+  claim @weight() == old @weight()
+
+  prove @weight() <= @piles.size * (@room.height * block_pounds)
+  _ = @stow(@take_out(@pounds()), footprint)
+}
+
+pub fn Stack.can_move_block(self, from: Int, to: Int) -> Bool {
+  from != to
+    and 0 <= from < @piles.size
+    and 0 <= to < @piles.size
+    and 0 < @top_block(from) <= @space_at(to)
+}
+
+// Moves the top block of one pile onto another.
+pub fn Stack.move_block(edit self, from: Int, to: Int) {
+  require @can_move_block(from, to)
+  claim @weight() == old @weight()
+
+  lifted = @take_from(from, @top_block(from))
+  @piles[to] += lifted
+}
+
+pub fn Stack.top_block(self, square: Int) -> Pounds {
+  if @piles[square] == 0 { 0 } else { (@piles[square] - 1) % block_pounds + 1 }
+}

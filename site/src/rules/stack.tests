@@ -1,0 +1,84 @@
+const barn = Room { length: 8, width: 6, height: 4 }
+
+fn stacked(blocks: Int, length: Int, width: Int) -> Stack {
+  var stack = Stack(barn)
+  _ = stack.stow(blocks * block_pounds, Footprint { length, width })
+  stack
+}
+
+fn melted(take stack: Stack, degrees: Int, sawdust: Sawdust) -> Int { stack.melt(degrees, sawdust) }
+
+expect Stack(barn).exposed_faces() == 0
+expect stacked(1, 1, 1).exposed_faces() == 5
+
+test "the same ice shows fewer faces as half a cube than as a sheet or a wall" {
+  expect stacked(32, 4, 4).exposed_faces() == 16 + 4 * 8
+  expect stacked(32, 8, 4).exposed_faces() == 32 + 24
+  expect stacked(32, 8, 1).exposed_faces() == 8 + 4 * 18
+}
+
+test "melting follows the faces, the sawdust and the temperature" {
+  expect melted(stacked(32, 4, 4), 42, :bare) == 48 * 200
+  expect melted(stacked(32, 8, 4), 42, :bare) == 56 * 200
+  expect melted(stacked(32, 4, 4), 42, :buried) == 48 * 50
+  expect melted(stacked(32, 4, 4), 52, :bare) == 48 * 400
+  expect melted(stacked(32, 4, 4), each(32, 0, -40), :bare) == 0
+}
+
+test "a stack of eight times the ice loses half as large a share" {
+  expect melted(stacked(192, 8, 6), 72, :buried) == 4 * melted(stacked(24, 4, 3), 72, :buried)
+}
+
+test "a pile can't lose more than it has" {
+  expect melted(stacked(1, 1, 1), 100, :bare) == block_pounds
+}
+
+test "ice spills round a full footprint, and stops at the roof" {
+  var stack = stacked(17, 2, 2)
+  expect [stack.blocks_at(3, 2), stack.blocks_at(2, 1), stack.blocks_at(0, 0)] == [4, 1, 0]
+  expect stack.stow(1_000_000, barn.whole_floor()) == (192 - 17) * block_pounds
+}
+
+test "taking ice out leaves the middle of the stack standing" {
+  var stack = stacked(192, 8, 6)
+  _ = stack.take_out(128 * block_pounds)
+  expect stack == stacked(64, 4, 4)
+}
+
+test "a block can't be moved from bare floor, through the roof or off the floor" {
+  var stack = stacked(5, 1, 1)
+  (tower, stray) = (19, 10)
+  expect not stack.can_move_block(0, stray) and not stack.can_move_block(stray, tower)
+  expect not stack.can_move_block(tower, each(tower, -1, 48))
+  stack.move_block(tower, stray)
+  expect (stack.piles[tower], stack.piles[stray]) == (6000, 4000)
+}
+
+// This looks at each face of each block, where the stack compares the heights of piles.
+fn faces_one_by_one(stack: Stack) -> Int {
+  var blocks = Set<(Int, Int, Int)>()
+  for square, pile in stack.piles {
+    for z in 0..barn.height {
+      if pile > z * 2000 { blocks.add((square % 8, square / 8, z)) }
+    }
+  }
+
+  var faces = 0
+  for (x, y, z) in blocks {
+    around = [(x - 1, y, z), (x + 1, y, z), (x, y - 1, z), (x, y + 1, z), (x, y, z + 1)]
+    faces += around.count(place => not blocks.has(place))
+  }
+
+  faces
+}
+
+test "a ragged stack's faces match a count made block by block" (weights: List<u16>) {
+  var piles: List<Pounds> = List.filled(48, 0)
+  for i, weight in weights { piles[i * 7 % 48] = Int(weight) * 37 % 8001 }
+  stack = Stack { room: barn, piles }
+  expect stack.exposed_faces() == faces_one_by_one(stack)
+}
+
+expect barn.snug_footprint(8) == Footprint { length: 2, width: 2 }
+expect barn.snug_footprint(40) == Footprint { length: 4, width: 4 }
+expect barn.snug_footprint(192) == barn.whole_floor()
