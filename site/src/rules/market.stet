@@ -1,0 +1,78 @@
+// A town's habit of buying ice: how it's taught, fed and broken.
+import ./calendar { Date, last_month }
+import ./melting { Pounds }
+import ./stack { block_pounds }
+import ./town { Town }
+
+// The columns are percentages: of the fair price that's asked, of the demand that will pay it, and
+// of each sale that's added to the demand.
+pub table Pricing | label: Str | price_percent: Int | buying_percent: Int | teaching_percent: Int {
+  samples         | "Samples"  | 25                 | 100                 | 50
+  fair            | "Fair"     | 100                | 100                 | 6
+  dear            | "Dear"     | 160                | 60                  | 0
+  closed          | "Closed"   | 0                  | 0                   | 0
+}
+
+// The demand is in pounds a month. Only `trade` can change it, or what the town has bought.
+pub type Market {
+  pub readonly demand: Pounds,
+  pub readonly bought: Pounds = 0,
+  pub readonly had_ice_this_summer: Bool = false,
+  pub pricing: Pricing,
+}
+
+// Only Boston starts with any use for ice.
+pub fn Market.new(town: Town) -> Market {
+  claim result.bought == 0 and (town == :boston or result.demand == 0)
+
+  if town == :boston { return Market { demand: 6 * block_pounds, pricing: :fair } }
+  Market { demand: 0, pricing: :samples }
+}
+
+// In dollars a ton.
+pub fn Pricing.price(self, town: Town, date: Date) -> Int {
+  claim result >= 0
+
+  (town.fair_price(date) * @price_percent).ceil_div(100)
+}
+
+// What the town would take this month. Samples also draw people who have no habit yet.
+pub fn Market.wanted(self, town: Town, date: Date) -> Pounds {
+  claim if @demand == 0 and @pricing != :samples { result == 0 }
+
+  if not town.is_warm(date) { return 0 }
+  curious = if @pricing == :samples { town.appetite * block_pounds / 4 } else { 0 }
+  @demand * @pricing.buying_percent / 100 + curious
+}
+
+// Lets a month pass in which that much ice reached the town's customers.
+pub fn Market.trade(edit self, town: Town, date: Date, sold: Pounds) {
+  claim @bought == old @bought + sold
+  claim if @demand > old @demand { sold > 0 }
+  claim if town.is_end_of_summer(date.month) and sold == 0 and not old @had_ice_this_summer {
+    @demand == 0
+  }
+
+  // A tenth of those who go without in a warm month give up the habit.
+  lost = if town.is_warm(date) { max(0, @demand - sold) / 10 } else { 0 }
+  taught = sold * @pricing.teaching_percent / 100
+  @demand = min(@demand - lost + taught, town.appetite * block_pounds)
+  @bought += sold
+
+  @had_ice_this_summer = town.is_summer(date.month) and (@had_ice_this_summer or sold > 0)
+  if town.is_end_of_summer(date.month) and not @had_ice_this_summer { @demand = 0 }
+}
+
+// Whatever was sold in the spring, three summer months without ice leave no demand at all.
+pub proof fn a_dry_summer_breaks_the_habit(market: Market, town: Town, spring: Date, sold: Pounds) {
+  require spring.month + 3 <= last_month and town.is_end_of_summer(spring.month + 3)
+  claim if after_dry_summer(market, town, spring, sold) returns autumn { autumn.demand == 0 }
+}
+
+fn after_dry_summer(take market: Market, town: Town, spring: Date, sold: Pounds) -> Market {
+  market.trade(town, spring, sold)
+  market.trade(town, Date { ..spring, month: spring.month + 1 }, 0)
+  market.trade(town, Date { ..spring, month: spring.month + 2 }, 0)
+  market.trade(town, Date { ..spring, month: spring.month + 3 }, 0)
+  market
+}

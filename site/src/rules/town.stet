@@ -1,0 +1,46 @@
+// The towns, their climates, and what ice is worth in them.
+import ./calendar { Date }
+
+// A town's appetite is the most tons a month that it can be taught to want. Its worth is the fair
+// price of a ton, in dollars, when the air is at 90 degrees.
+pub table Town | label: Str | months_away: Int | coldest: Int | hottest: Int | appetite: Int
+    | worth: Int {
+  boston      | "Boston"      | 0 | 26 | 80 | 15 | 12
+  charleston  | "Charleston"  | 1 | 54 | 88 | 25 | 22
+  havana      | "Havana"      | 1 | 68 | 90 | 35 | 20
+  martinique  | "Martinique"  | 2 | 80 | 88 | 25 | 28
+  new_orleans | "New Orleans" | 2 | 57 | 92 | 60 | 36
+  rio         | "Rio"         | 3 | 70 | 88 | 50 | 50
+  calcutta    | "Calcutta"    | 5 | 74 | 96 | 80 | 70
+}
+
+// Nobody buys ice in air that's cooler than this.
+pub const coolest_for_selling = 60
+
+// How far each month is from the coldest toward the hottest, as a percentage.
+const warmth = [0, 4, 20, 42, 65, 85, 96, 100, 82, 56, 32, 10]
+
+// Rio is south of the equator, so its year is half a year out of step.
+fn Town.season(self, month: Int) -> Int {
+  (month + if self == :rio { 6 } else { 0 }) % 12
+}
+
+pub fn Town.is_summer(self, month: Int) -> Bool { 5 <= @season(month) <= 7 }
+
+pub fn Town.is_end_of_summer(self, month: Int) -> Bool { @season(month) == 7 }
+
+pub fn Town.degrees(self, date: Date) -> Int {
+  usual = @coldest + (@hottest - @coldest) * warmth[@season(date.month)] / 100
+  is_wintry = self == :boston and date.is_cutting_season()
+  if is_wintry { usual + date.winter.degrees_over_usual } else { usual }
+}
+
+pub fn Town.is_warm(self, date: Date) -> Bool { @degrees(date) >= coolest_for_selling }
+
+// In dollars a ton.
+pub fn Town.fair_price(self, date: Date) -> Int {
+  claim result >= 0
+
+  if not @is_warm(date) { return 0 }
+  @worth * (@degrees(date) - 50) * date.winter.price_percent / (40 * 100)
+}

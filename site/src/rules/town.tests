@@ -1,0 +1,19 @@
+fn fair(month: Int) -> Date { Date { month, winter: :fair } }
+
+test "ice is free in January and precious in August" {
+  expect Town.charleston.fair_price(fair(0)) == 0
+  expect Town.charleston.fair_price(fair(7)) == 20
+  expect (Town.havana.fair_price(fair(0)), Town.havana.fair_price(fair(7))) == (9, 20)
+}
+
+test "a mild winter thaws Boston, and raises prices by half" {
+  expect Town.boston.degrees(Date { month: 0, winter: :mild }) == 35
+  expect Town.havana.fair_price(Date { month: 7, winter: :mild }) == 30
+}
+
+test "Rio's summer is December to February" {
+  months = List.filled_by(12, month => month)
+  expect months.filter(month => Town.rio.is_summer(month)) == [0, 1, 11]
+  expect months.filter(month => Town.havana.is_summer(month)) == [5, 6, 7]
+  expect Town.rio.degrees(fair(1)) == 88
+}
