@@ -15,6 +15,10 @@ pub table Sawdust | label: Str | layers: Int | leak: Int {
   buried          | "Buried"   | 3           | 25
 }
 
+pub fn Sawdust.thicker(self) -> Sawdust { Sawdust.all.get(@layers + 1) else self }
+
+pub fn Sawdust.thinner(self) -> Sawdust { Sawdust.all.get(@layers - 1) else self }
+
 // The pounds that one exposed face loses in a month. Temperatures are in Fahrenheit.
 pub fn loss_per_face(degrees: Int, sawdust: Sawdust) -> Pounds {
   claim (result == 0) == (degrees <= freezing)

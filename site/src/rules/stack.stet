@@ -158,6 +158,22 @@ pub fn Stack.restack(edit self, footprint: Footprint) {
   _ = @stow(@take_out(@pounds()), footprint)
 }
 
+// Moves up to that much ice to another stack, as far as it's there and fits.
+pub fn Stack.move_to(edit self, edit other: Stack, pounds: Pounds, footprint: Footprint) {
+  claim @weight() + other.weight() == old @weight() + old other.weight()
+
+  _ = @take_out(other.stow(min(pounds, @pounds()), footprint))
+}
+
+pub fn Stack.move_into(edit self, room: Room, footprint: Footprint) {
+  require @pounds() <= room.blocks() * block_pounds
+  claim @weight() == old @weight()
+
+  pounds = @pounds()
+  self = Stack(room)
+  _ = @stow(pounds, footprint)
+}
+
 pub fn Stack.can_move_block(self, from: Int, to: Int) -> Bool {
   from != to
     and 0 <= from < @piles.size

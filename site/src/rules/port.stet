@@ -1,0 +1,71 @@
+// What the company has in one town: a place to keep ice, and a market to sell it in.
+import ./calendar { Date }
+import ./market { Market }
+import ./melting { Pounds, Sawdust }
+import ./room { Footprint, Room }
+import ./stack { Stack, block_pounds }
+import ./town { Town }
+
+pub type Dollars = Int where it >= 0
+
+pub table Building | label: Str  | room: Room                                | cost: Int {
+  quay             | "open quay" | Room { length: 6, width: 5, height: 2 }   | 0
+  shed             | "shed"      | Room { length: 6, width: 6, height: 4 }   | 200
+  icehouse         | "icehouse"  | Room { length: 9, width: 9, height: 5 }   | 900
+  vault            | "vault"     | Room { length: 12, width: 12, height: 8 } | 3000
+}
+
+pub fn Building.next(self) -> Building? { Building.all.get(Int(self) + 1) }
+
+pub data Port {
+  town: Town,
+  building: Building,
+  stack: Stack,
+  footprint: Footprint,
+  sawdust: Sawdust = :bare,
+  market: Market,
+}
+
+// What one month did in a port.
+pub data Outcome { sold: Pounds, takings: Dollars, melted: Pounds }
+
+pub fn Port.new(town: Town) -> Port {
+  claim result.stack.weight() == 0 and result.market.bought == 0 and result.town == town
+
+  building: Building = if town == :boston { :icehouse } else { :quay }
+  Port {
+    town,
+    building,
+    stack: Stack(building.room),
+    footprint: building.room.whole_floor(),
+    market: Market(town),
+  }
+}
+
+pub fn Port.cost_of_sawdust(self) -> Int { @building.room.squares() / 3 }
+
+pub fn Port.rebuild(edit self, building: Building) {
+  claim @stack.weight() == old @stack.weight()
+  claim @market == old @market and @town == old @town
+
+  @stack.move_into(building.room, @footprint)
+  @building = building
+}
+
+// The town buys what it wants, and the rest stands in the month's air.
+pub fn Port.pass_month(edit self, date: Date) -> Outcome {
+  claim @stack.weight() == old @stack.weight() - result.sold - result.melted
+  claim @market.bought == old @market.bought + result.sold and @town == old @town
+  claim if @market.demand > old @market.demand { result.sold > 0 }
+
+  sold = @stack.take_out(@market.wanted(@town, date))
+  takings = sold * @market.pricing.price(@town, date) / block_pounds
+  @market.trade(@town, date, sold)
+  melted = @stack.melt(@town.degrees(date), @sawdust)
+
+  // Wet sawdust rots, at a layer a year.
+  if date.month % 12 == 11 { @sawdust = @sawdust.thinner() }
+  Outcome { sold, takings, melted }
+}
+
+pub fn Port.forecast(take self, date: Date) -> Outcome { @pass_month(date) }

@@ -1,0 +1,103 @@
+// Ships, and the voyages on which their cargoes shrink.
+import ./calendar { Date }
+import ./melting { Pounds, Sawdust }
+import ./room { Room }
+import ./stack { Stack, block_pounds }
+import ./town { Town }
+
+// The wages are for a month at sea.
+pub table Rig | label: Str | room: Room                               | cost: Int | wages: Int {
+  sloop       | "sloop"    | Room { length: 5, width: 4, height: 3 }  | 400       | 25
+  brig        | "brig"     | Room { length: 7, width: 5, height: 4 }  | 1200      | 40
+  clipper     | "clipper"  | Room { length: 10, width: 7, height: 5 } | 3500      | 70
+}
+
+pub type Destination = Town where it != :boston
+pub type Tons = Int where 1 <= it <= 350
+
+// A ship's orders for its next voyage.
+pub data Plan { to: Destination, tons: Tons, sawdust: Sawdust, repeats: Bool = false }
+
+pub type Leg = docked | outbound | anchored | homebound
+
+pub data Landing { town: Town, month: Int, loaded: Pounds, landed: Pounds }
+
+pub data Ship {
+  rig: Rig,
+  hold: Stack,
+  plan: Plan,
+  // The plan that it last sailed under, which new orders don't change.
+  voyage: Plan,
+  loaded: Pounds = 0,
+  leg: Leg = :docked,
+  months_from_home: Int = 0,
+  landings: List<Landing> = [],
+}
+
+pub fn Ship.new(rig: Rig) -> Ship {
+  claim result.hold.weight() == 0
+
+  plan = Plan { to: :havana, tons: rig.room.blocks(), sawdust: :packed }
+  Ship { rig, hold: Stack(rig.room), plan, voyage: plan }
+}
+
+// The wages there and back, and the sawdust.
+pub fn Ship.fare(self) -> Int {
+  2 * @plan.to.months_away * @rig.wages + @plan.sawdust.layers * @plan.tons.ceil_div(6)
+}
+
+// The ice that the plan needs, beyond any that's still aboard.
+pub fn Ship.pounds_to_load(self) -> Pounds { max(0, @plan.tons * block_pounds - @hold.pounds()) }
+
+pub fn Ship.load_and_sail(edit self, edit store: Stack) {
+  claim @hold.weight() + store.weight() == old @hold.weight() + old store.weight()
+
+  store.move_to(edit @hold, @pounds_to_load(), @rig.room.whole_floor())
+  @loaded = @hold.pounds()
+  @hold.restack(@rig.room.snug_footprint(@loaded.ceil_div(block_pounds)))
+  @voyage = @plan
+  @leg = :outbound
+}
+
+// At sea, the air is between Boston's and the far port's, by how far the ship is in mid-month.
+fn Ship.degrees(self, date: Date) -> Int {
+  (home, away) = (Town.boston.degrees(date), @voyage.to.degrees(date))
+  half_months = 2 * @months_from_home + @leg.heading()
+  home + (away - home) * half_months / (2 * @voyage.to.months_away)
+}
+
+fn Leg.heading(self) -> Int {
+  match self {
+    :outbound => 1
+    :homebound => -1
+    :docked | :anchored => 0
+  }
+}
+
+// Returns the pounds that melted.
+pub fn Ship.pass_month(edit self, date: Date) -> Pounds {
+  claim @hold.weight() == old @hold.weight() - result
+
+  melted = @hold.melt(@degrees(date), @voyage.sawdust)
+  @months_from_home += @leg.heading()
+  if @leg == :homebound and @months_from_home == 0 { @leg = :docked }
+  if @leg == :outbound and @months_from_home == @voyage.to.months_away {
+    @leg = :anchored
+    @landings.push(Landing {
+      town: @voyage.to,
+      month: date.month + 1,
+      loaded: @loaded,
+      landed: @hold.pounds(),
+    })
+  }
+
+  melted
+}
+
+pub fn Ship.harbor(self) -> Town? {
+  match @leg {
+    :docked => :boston
+    :anchored => @voyage.to
+    :outbound | :homebound => none
+  }
+}

@@ -1,0 +1,31 @@
+fn sloop_bound_for(to: Destination, tons_in_store: Int) -> Ship {
+  room = Room { length: 9, width: 9, height: 5 }
+  var store = Stack(room), ship = Ship(:sloop)
+  _ = store.stow(tons_in_store * block_pounds, room.whole_floor())
+  ship.plan.to = to
+  ship.load_and_sail(edit store)
+  ship
+}
+
+expect sloop_bound_for(:havana, 100).loaded == 120_000
+expect sloop_bound_for(:havana, 7).loaded == 14_000
+expect sloop_bound_for(:rio, 100).fare() == 6 * 25 + 2 * 10
+
+test "a cargo shrinks in the air that's halfway to its port" {
+  var ship = sloop_bound_for(:havana, 100)
+
+  // That's 47 degrees, and each of 74 faces loses 8 pounds a degree in packed sawdust.
+  expect ship.pass_month(Date { month: 0, winter: :fair }) == 74 * 15 * 8
+  expect ship.landings == [Landing { town: :havana, month: 1, loaded: 120_000, landed: 111_120 }]
+}
+
+test "new orders don't turn a ship that's at sea" {
+  var ship = sloop_bound_for(:rio, 100)
+  ship.plan.to = :havana
+  for month in 0..3 {
+    expect ship.harbor() is none
+    _ = ship.pass_month(Date { month, winter: :fair })
+  }
+
+  expect ship.harbor() == :rio
+}
