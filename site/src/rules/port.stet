@@ -44,10 +44,21 @@ pub fn Port.new(town: Town) -> Port {
 
 pub fn Port.cost_of_sawdust(self) -> Int { @building.room.squares() / 3 }
 
-pub fn Port.rebuild(edit self, building: Building) {
+// Sawdust would blow off an open quay.
+pub fn Port.takes_sawdust(self) -> Bool { @building != :quay and @sawdust != :buried }
+
+pub fn Port.restack(edit self, footprint: Footprint) {
+  @footprint = footprint
+  @stack.restack(footprint)
+}
+
+pub fn Port.enlarge(edit self) {
   claim @stack.weight() == old @stack.weight()
   claim @market == old @market and @town == old @town
 
+  building = @building.next() else return
+
+  // allow(slow-guard): it adds up one floor's piles, a few times in a game.
   @stack.move_into(building.room, @footprint)
   @building = building
 }

@@ -29,6 +29,6 @@ test "a layer of sawdust rots as the year ends" {
 
 test "a larger building keeps the ice" {
   var port = havana_with(60)
-  port.rebuild(:shed)
+  port.enlarge()
   expect (port.stack.pounds(), port.stack.space()) == (120_000, 168_000)
 }

@@ -14,6 +14,10 @@ pub fn Room.blocks(self) -> Int { @squares() * @height }
 
 pub fn Room.whole_floor(self) -> Footprint { Footprint { length: @length, width: @width } }
 
+pub fn Room.fits(self, footprint: Footprint) -> Bool {
+  footprint.length <= @length and footprint.width <= @width
+}
+
 pub fn Room.square_at(self, x: Int, y: Int) -> Int? {
   if 0 <= x < @length and 0 <= y < @width { y * @length + x } else { none }
 }

@@ -1,0 +1,83 @@
+// All that the player can do, what it costs, and when it's refused.
+import ./calendar { Date }
+import ./company { Company }
+import ./market { Pricing }
+import ./room { Footprint }
+import ./ship { Plan, Rig, Ship }
+import ./stack { block_pounds }
+import ./town { Town }
+
+pub const crew_wages = 25
+pub const max_ships = 6
+
+// A ship is named by its place in the fleet.
+pub type Order =
+  | cut(crews: Int)
+  | restack(Town, Footprint)
+  | move_block(town: Town, from: Int, to: Int)
+  | add_sawdust(Town)
+  | build(Town)
+  | set_pricing(Town, Pricing)
+  | buy_ship(Rig)
+  | set_plan(Int, Plan)
+  | sail(Int)
+  | recall(Int)
+
+pub table Refusal | reason: Str {
+  no_money        | "You can't afford that."
+  thawed          | "The pond only bears in January and February."
+  pond_is_cut     | "The pond has no more ice this month."
+  store_is_full   | "There's no room for more ice."
+  no_ice          | "There's no ice in Boston to load."
+  fleet_is_full   | "Your wharf has no berth for another ship."
+  impossible      | "That can't be done now."
+}
+
+// How many more crews would have both ice to cut and somewhere to put it.
+pub fn crews_available(company: Company, date: Date) -> Int {
+  if not date.is_cutting_season() { return 0 }
+  to_fill = company.port(:boston).stack.space().ceil_div(date.winter.blocks_per_crew * block_pounds)
+  min(date.winter.crews - company.crews_out, to_fill)
+}
+
+pub fn harvest(company: Company, date: Date, crews: Int) -> Int {
+  min(crews * date.winter.blocks_per_crew * block_pounds, company.port(:boston).stack.space())
+}
+
+pub fn Order.cost(self, company: Company) -> Int {
+  match self {
+    :cut(crews) => crews * crew_wages
+    :add_sawdust(town) => company.port(town).cost_of_sawdust()
+    :build(town) => company.port(town).building.next()?.cost else 0
+    :buy_ship(rig) => rig.cost
+    :sail(ship) => company.ships[ship].fare()
+    :restack(_, _) | :move_block(_, _, _) | :set_pricing(_, _) | :set_plan(_, _) | :recall(_) => 0
+  }
+}
+
+pub fn Order.refusal(self, company: Company, date: Date) -> Refusal? {
+  if not @makes_sense(company) { return :impossible }
+  store = company.port(:boston).stack
+  match self {
+    :cut(_) if not date.is_cutting_season() => :thawed
+    :cut(crews) if crews > date.winter.crews - company.crews_out => :pond_is_cut
+    :cut(crews) if crews > crews_available(company, date) => :store_is_full
+    :buy_ship(_) if company.ships.size >= max_ships => :fleet_is_full
+    :sail(ship) if store.is_empty() and company.ships[ship].hold.is_empty() => :no_ice
+    else => if @cost(company) > company.cash { :no_money } else { none }
+  }
+}
+
+fn Order.makes_sense(self, company: Company) -> Bool {
+  match self {
+    :cut(crews) => crews > 0
+    :restack(town, footprint) => company.port(town).stack.room.fits(footprint)
+    :move_block(town, from, to) => company.port(town).stack.can_move_block(from, to)
+    :add_sawdust(town) => company.port(town).takes_sawdust()
+    :build(town) => company.port(town).building.next() is not none
+    :set_pricing(_, _) | :buy_ship(_) => true
+    :set_plan(ship, plan) => plan.tons <= (company.ships.get(ship)?.rig.room.blocks() else 0)
+    :sail(ship) => company.ships.get(ship)?.leg == :docked
+    :recall(ship) => company.ships.get(ship)?.leg == :anchored
+  }
+}

@@ -1,0 +1,55 @@
+const january = Date { month: 0, winter: :fair }
+
+fn after(orders: [Order]) -> Company {
+  var company = Company()
+  for order in orders { company.carry_out(order, january) }
+  company
+}
+
+test "crews are paid, and their ice goes into the icehouse" {
+  company = after([:cut(3), :cut(2)])
+  expect (company.cash, company.cut, company.remaining()) == (675, 200_000, 200_000)
+}
+
+test "the last crew cuts only what fits" {
+  expect after([:cut(21)]).cut == 405 * block_pounds
+  expect after([:cut(22)]) fails Refusal.store_is_full
+}
+
+test "a mild winter gives 30 tons a month, and March gives none" {
+  var company = Company()
+  company.carry_out(:cut(5), Date { month: 0, winter: :mild })
+  expect company.cut == 60_000
+  expect Order.cut(1).refusal(company, Date { month: 0, winter: :mild }) == :pond_is_cut
+  company.pass_month(Date { month: 0, winter: :mild })
+  expect crews_available(company, Date { month: 1, winter: :mild }) == 5
+  expect Order.cut(1).refusal(company, Date { month: 2, winter: :hard }) == :thawed
+}
+
+test "nothing is sold on credit" {
+  expect after([:buy_ship(:sloop), :buy_ship(:sloop)]).cash == 0
+  expect after([:buy_ship(:brig)]) fails Refusal.no_money
+}
+
+test "a ship can't sail empty, or twice, and a quay holds no sawdust" {
+  expect after([:sail(0)]) fails Refusal.no_ice
+  expect after([:cut(9), :sail(0), :sail(0)]) fails Refusal.impossible
+  expect after([:add_sawdust(:havana)]) fails Refusal.impossible
+}
+
+test "ice that has landed teaches nobody until it's sold" {
+  var company = after([:cut(3), :sail(0), :set_pricing(:havana, :closed)])
+  company.pass_month(january)
+  company.pass_month(Date { ..january, month: 1 })
+  expect not company.port(:havana).stack.is_empty() and company.port(:havana).market.demand == 0
+  expect company.ships[0].leg == :docked
+}
+
+test "a ship waits at a full quay, and can bring the rest home" {
+  var company = after([:buy_ship(:sloop), :cut(6), :sail(0), :sail(1)])
+  company.pass_month(january)
+  expect company.ships[1].leg == :anchored and company.port(:havana).stack.pounds() == 120_000
+  company.carry_out(:recall(1), january)
+  company.pass_month(january)
+  expect company.ships[1].hold.is_empty() and not company.port(:boston).stack.is_empty()
+}
