@@ -30,6 +30,7 @@ pub table Refusal | reason: Str {
   store_is_full   | "There's no room for more ice."
   no_ice          | "There's no ice in Boston to load."
   fleet_is_full   | "Your wharf has no berth for another ship."
+  game_is_over    | "The books are closed."
   impossible      | "That can't be done now."
 }
 

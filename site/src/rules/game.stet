@@ -1,0 +1,104 @@
+// Ten years of trade: a company, the winters that it will meet, and its books so far.
+import ./calendar { Date, Month, Winter, draw_winters, last_month, years }
+import ./company { Company, has_same_custom, is_earned }
+import ./news { News }
+import ./orders { Order, crew_wages }
+
+// The books at the close of a month. All but `remaining` and `demands` are totals since the start.
+pub data Entry {
+  cut: Int,
+  sold: Int,
+  melted: Int,
+  remaining: Int,
+  takings: Int,
+  demands: List<Int>,
+}
+
+pub type Game {
+  pub readonly company: Company,
+  pub readonly winters: List<Winter>,
+  pub readonly books: List<Entry> = [],
+  pub readonly news: List<News>,
+}
+  claim @winters.size == years and @books.size <= last_month
+
+pub fn Game.new(seed: Int) -> Game {
+  winters = draw_winters(seed)
+  Game { company: Company(), winters, news: [:winter(winters[0])] }
+}
+
+pub fn Game.month(self) -> Month { @books.size }
+
+pub fn Game.date(self) -> Date {
+  Date { month: @month(), winter: @winters.get(@month() / 12) else :fair }
+}
+
+// With no ice to sell and too little to pay a crew, the company can never earn again.
+pub fn Game.is_ruined(self) -> Bool { @company.cash < crew_wages and @company.remaining() == 0 }
+
+pub fn Game.is_over(self) -> Bool { @month() == last_month or @is_ruined() }
+
+pub fn Game.refusal(self, order: Order) -> orders.Refusal? {
+  if @is_over() { :game_is_over } else { order.refusal(@company, @date()) }
+}
+
+pub fn Game.carry_out(edit self, order: Order) {
+  claim every i, before in old @company.ports { has_same_custom(before, @company.ports[i]) }
+
+  if @is_over() { fail orders.Refusal.game_is_over }
+  @company.carry_out(order, @date())
+}
+
+pub fn Game.pass_month(edit self) {
+  claim every i, before in old @company.ports { is_earned(before, @company.ports[i]) }
+
+  if @is_over() { return }
+  before = copy @company
+  delays = @repeat_voyages()
+  @company.pass_month(@date())
+  @books.push(@entry())
+  if @month() < last_month {
+    @news = @weather_news() + delays + news.between(before, @company, @date())
+  } else {
+    @news = []
+  }
+}
+
+// Standing orders are followed as the month ends, so that there's time to cut ice or change them.
+// Such a ship waits for its whole cargo.
+fn Game.repeat_voyages(edit self) -> List<News> {
+  var delays = List<News>()
+  for i in 0..@company.ships.size {
+    ship = @company.ships[i]
+    if ship.leg != :docked or not ship.plan.repeats { continue }
+    if ship.pounds_to_load() > @company.port(:boston).stack.pounds() { continue }
+    @company.carry_out(:sail(i), @date()) catch _ { delays.push(:unpaid(i)) }
+  }
+
+  delays
+}
+
+fn Game.weather_news(self) -> List<News> {
+  if @month() % 12 == 0 { return [:winter(@date().winter)] }
+  if @month() % 12 == almanac_month and @expects_mild_winter() { return [:mild_winter_ahead] }
+  []
+}
+
+// The almanac comes out in September, and is never wrong.
+const almanac_month = 8
+
+pub fn Game.expects_mild_winter(self) -> Bool {
+  @month() % 12 >= almanac_month and @winters.get(@month() / 12 + 1) == :mild
+}
+
+// The books as they stand now.
+pub fn Game.entry(self) -> Entry {
+  Entry {
+    cut: @company.cut,
+    sold: @company.sold(),
+    melted: @company.melted,
+    remaining: @company.remaining(),
+    takings: @company.takings,
+    demands: @company.ports.map(port => Int(port.market.demand)),
+  }
+}

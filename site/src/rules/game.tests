@@ -1,0 +1,61 @@
+import ./merchant { played }
+import ./ship { Plan }
+
+const shuttle = Plan { to: :havana, tons: 60, sawdust: :packed, repeats: true }
+
+fn after(orders: [Order], months: Int) -> Game {
+  var game = Game(1)
+  for order in orders { game.carry_out(order) }
+  for _ in 0..months { game.pass_month() }
+  game
+}
+
+test "care for the ice makes a fortune, and the same trade without it doesn't" {
+  expect played(120).company.cash > 100_000
+  expect played(120, is_careful: false).company.cash < 5000
+}
+
+test "the game ends after ten years, and takes no more orders" {
+  var game = after([], 125)
+  expect game.month() == 120 and game.is_over()
+  expect game.carry_out(:cut(1)) fails orders.Refusal.game_is_over
+}
+
+test "a company with no money is ruined only if it has no ice either" {
+  expect after([:buy_ship(:sloop), :buy_ship(:sloop)], 0).is_ruined()
+  expect not after([:buy_ship(:sloop), :cut(16)], 0).is_ruined()
+}
+
+test "a standing order sails whenever there's a whole cargo and the money for it" {
+  expect after([:cut(7), :set_plan(0, shuttle)], 8).company.ships[0].landings.map(it => it.month)
+    == [1, 3]
+  expect after([:buy_ship(:sloop), :cut(16), :set_plan(0, shuttle)], 1).news == [:unpaid(0)]
+}
+
+test "the news follows one cargo from samples to a broken habit" {
+  voyage: List<Order> = [:cut(3), :sail(0)]
+  expect after(voyage, 1).news is [:landed(0, _)]
+  expect after(voyage, 2).news == [:awaits_orders(0), :first_customers(:havana)]
+  expect after(voyage, 6).news == [:habit_at_risk(:havana)]
+  expect after(voyage, 8).news == [:habit_broken(:boston), :habit_broken(:havana)]
+}
+
+test "the almanac warns of a mild winter in September" {
+  expect Game(1).winters[3] == :mild
+  expect not after([], each(20, 31, 36)).expects_mild_winter()
+  expect after([], 32).news == [:mild_winter_ahead]
+  expect after([], 36).news == [:winter(:mild)]
+}
+
+test "any orders at all leave the books in balance" (months: List<List<Order>>) {
+  var game = after([:cut(8)], 0)
+  for month in months {
+    for order in month {
+      if game.refusal(order) is none { game.carry_out(order) }
+    }
+
+    game.pass_month()
+  }
+
+  expect game.books.all(entry => entry.cut == entry.sold + entry.melted + entry.remaining)
+}
