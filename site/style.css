@@ -8,13 +8,13 @@
   --font-size: 14px;
   --font-heading: Georgia, "Liberation Serif", serif;
   --night: #0b1724;
+  --background: var(--night);
   --panel: #132435;
   --rule: #294158;
   --ice: #e3f5ff;
   --amber: #f0b860;
 }
 
-body { background: var(--night) }
 canvas { display: block; width: 100%; height: auto }
 h1, h2, h3, p, dl, dd { margin: 0 }
 h2 { font-size: 1.2rem; font-weight: 400 }
@@ -53,3 +53,23 @@ button.icy .cost { color: #7a4a00 }
 .slider input { flex: 1; width: 4rem; min-width: 0 }
 
 .pond { display: flex; flex-wrap: wrap; align-items: center; gap: 8px 16px; min-height: 54px; padding: 8px 14px; background: #1c3a52 }
+
+.game main { display: grid; grid-template-columns: minmax(0, 4fr) minmax(0, 3fr); gap: 12px; align-items: start }
+
+.port [role="tablist"] { gap: 0; margin: 0; padding-inline: 6px }
+.port [role="tab"] { flex: 1 0 auto; justify-content: center; padding-inline: 6px }
+.port [role="tabpanel"] { margin: 0; padding: 0 }
+
+.store, .market { display: grid; gap: 8px; padding: 10px 14px }
+.store .figures { flex-wrap: wrap; justify-content: space-between; column-gap: 12px }
+.figures small { font: 0.8rem var(--font-sans); color: var(--muted-foreground) }
+.controls { display: flex; flex-wrap: wrap; align-items: center; gap: 6px 12px }
+.summer { min-width: 14.5em; text-align: end; color: var(--muted-foreground) }
+.summer b { color: #ffb090 }
+
+.market { border-top: 1px solid var(--rule) }
+.market b { color: var(--amber) }
+.market progress { flex: 1; width: 4rem }
+.market .segmented { display: flex; flex-wrap: wrap; width: 100% }
+.market .segmented button { flex: 1 1 auto; padding-inline: 6px }
+.market [aria-pressed="true"] { box-shadow: inset 0 0 0 1px var(--amber) }

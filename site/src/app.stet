@@ -1,18 +1,14 @@
 import widgets/tooltips
 import ./rules/calendar { month_and_year }
 import ./session
-import ./views/pond { Pond }
-import ./views/yard_canvas { YardCanvas }
+import ./views/port_panel { PortPanel }
 import ./words { dollars, tons }
 
 view Page() {
   <div class="game dark">
     <Masthead/>
     <main>
-      <section class="panel port" aria-label="Ports">
-        <YardCanvas port={session.company.port(session.town)}/>
-        if session.date.is_cutting_season() { <Pond/> }
-      </section>
+      <PortPanel/>
     </main>
     <tooltips.Tooltips/>
   </div>

@@ -80,3 +80,6 @@ pub fn Port.pass_month(edit self, date: Date) -> Outcome {
 }
 
 pub fn Port.forecast(take self, date: Date) -> Outcome { @pass_month(date) }
+
+// What a month at that temperature would melt, if none were sold.
+pub fn Port.melt_at(take self, degrees: Int) -> Pounds { @stack.melt(degrees, @sawdust) }

@@ -1,0 +1,58 @@
+import ../rules/calendar { Date }
+import ../rules/market { Pricing }
+import ../rules/port { Port }
+import ../rules/stack { block_pounds }
+import ../rules/town { coolest_for_selling }
+import ../session
+import ../words { dollars, tons }
+
+table effect(pricing: Pricing) -> Str {
+  :samples => "A quarter of the price. The curious try it, and the habit spreads fast."
+  :fair    => "Everyone with the habit buys, and word spreads slowly."
+  :dear    => "Three customers in five pay 60% more. The rest drift away."
+  :closed  => "Keeps your ice for a hotter month, while customers drift away."
+}
+
+fn outlook(port: Port, date: Date) -> Text {
+  outcome = port.forecast(date)
+  if outcome.sold > 0 {
+    return "This month, {tons(outcome.sold)} will sell for {dollars(outcome.takings)}."
+  }
+
+  if not port.town.is_warm(date) {
+    return "It's {port.town.degrees(date)}°F, and nobody wants ice below {coolest_for_selling}°F."
+  }
+
+  if port.stack.is_empty() { return "There's no ice here to sell." }
+  if port.market.pricing == :closed { return "You're keeping your ice, and selling none." }
+  "Nobody here has a use for ice. Try samples."
+}
+
+pub view MarketStall(port: Port) {
+  <section class="market" aria-label="The market">
+    <div class="controls">
+      <p id="demand">
+        "Demand " <b>{tons(port.market.demand)}</b> " a month, of a possible {port.town.appetite}"
+      </p>
+      <progress
+        aria-label="Demand"
+        max={port.town.appetite * block_pounds}
+        value={port.market.demand}
+      ></progress>
+    </div>
+    <div class="segmented" role="group" aria-label="Price">
+      for pricing in Pricing.all {
+        price = pricing.price(port.town, session.date)
+        <button
+          aria-pressed={port.market.pricing == pricing}
+          data-tip={effect(pricing)}
+          on.click={session.give(:set_pricing(port.town, pricing))}
+        >
+          {pricing.label}
+          if price > 0 { <span class="cost">" {dollars(price)}/ton"</span> }
+        </button>
+      }
+    </div>
+    <p id="outlook" class="muted">{outlook(port, session.date)}</p>
+  </section>
+}

@@ -1,0 +1,118 @@
+// One port at a time: its picture, its store and its market.
+import widgets/tabs
+import ../rules/port { Port }
+import ../rules/room { Footprint, Side }
+import ../rules/town { Town }
+import ../session
+import ../words { percent, tons }
+import ./market_stall { MarketStall }
+import ./order_button { OrderButton }
+import ./pond { Pond }
+import ./yard_canvas { YardCanvas }
+
+pub view PortPanel() {
+  live port = session.company.port(session.town)
+
+  <section class="panel port" aria-label="Ports">
+    <tabs.Tabs
+      id="ports"
+      aria-label="Towns"
+      items={Town.all}
+      selected={session.town}
+      on.select={session.visit(value)}
+    >
+      view label(town) { {town.label} }
+    </tabs.Tabs>
+    <tabs.Panel id="ports">
+      <YardCanvas key={session.town.name} port={@port}/>
+      if session.town == :boston and session.date.is_cutting_season() { <Pond/> }
+      <Store key={session.town.name} port={@port}/>
+      <MarketStall port={@port}/>
+    </tabs.Panel>
+  </section>
+}
+
+view Store(port: Port) {
+  live melted = port.forecast(session.date).melted
+
+  <section class="store" aria-label="The store">
+    <dl class="figures">
+      <div>
+        <dt>"In store"</dt>
+        <dd>
+          {tons(port.stack.pounds())}<small>" of {port.stack.room.blocks().with_commas()}"</small>
+        </dd>
+      </div>
+      <div><dt>"Exposed faces"</dt><dd>"{port.stack.exposed_faces()}"</dd></div>
+      <div><dt>"Sawdust"</dt><dd>{port.sawdust.label}</dd></div>
+      <div>
+        <dt>"Melts this month"</dt>
+        <dd>{tons(@melted)}<small>" {percent(@melted, port.stack.pounds())}"</small></dd>
+      </div>
+    </dl>
+    <Stacking port={port}/>
+    <Improvements port={port}/>
+  </section>
+}
+
+view Stacking(port: Port) {
+  // Winter hides the cost of a sprawling stack, so this shows what the year's worst heat would do.
+  live melted_in_summer = port.melt_at(port.town.hottest)
+
+  fn restack(length: Side, width: Side) {
+    session.give(:restack(port.town, Footprint { length, width }))
+  }
+
+  <div class="controls">
+    <SideSlider
+      label="Length"
+      side={port.footprint.length}
+      most={port.stack.room.length}
+      on.slide={restack(value, port.footprint.width)}
+    />
+    <SideSlider
+      label="Width"
+      side={port.footprint.width}
+      most={port.stack.room.width}
+      on.slide={restack(port.footprint.length, value)}
+    />
+    <p class="summer">
+      "At {port.town.hottest}°F it loses "
+      <b>{percent(@melted_in_summer, port.stack.pounds())}</b>
+      " a month"
+    </p>
+  </div>
+}
+
+view SideSlider(label: Str, side: Side, most: Side, on.slide: Side) {
+  <label class="slider">
+    <span>"{label} {side}"</span>
+    <input
+      type="range"
+      aria-label={label}
+      min="1"
+      max={most}
+      value={side}
+      on.input={on.slide(value)}
+    />
+  </label>
+}
+
+view Improvements(port: Port) {
+  <div class="controls">
+    if port.takes_sawdust() {
+      <OrderButton order={:add_sawdust(port.town)} label="Add sawdust"/>
+    }
+    if port.building.next() is some(building) {
+      <OrderButton
+        order={:build(port.town)}
+        label="Build a {building.room.blocks().with_commas()}-ton {building.label}"
+      />
+    }
+    if port.building == :quay {
+      <p class="muted">"An open quay holds no sawdust."</p>
+    } else if port.sawdust == :buried {
+      <p class="muted">"A layer of sawdust rots each year."</p>
+    }
+  </div>
+}

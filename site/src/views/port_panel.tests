@@ -1,0 +1,59 @@
+import test_tabs { BrowserTab, css, open_tab }
+
+with test_tabs
+
+fn store(tab: BrowserTab) -> List<Text> { tab.texts(css(".store dd")) }
+
+fn with_100_tons() -> BrowserTab {
+  tab = open_tab("/")
+  tab.type("Crews", "5")
+  tab.click("Cut 100 tons $125")
+  tab.type("Length", "5")
+  tab.type("Width", "5")
+  tab
+}
+
+test "the sliders restack the ice, and sawdust slows the summer's loss" {
+  tab = with_100_tons()
+
+  // A top of 25 and four sides of 20 each lose 960 pounds a face at 80 degrees. That's 100,800
+  // pounds, less the 640 that each corner pile doesn't have.
+  expect store(tab) == ["100 tons of 405", "105", "Bare", "0 tons 0%"]
+  expect tab.texts(css(".summer b")) == ["49%"]
+  for _ in 0..3 { tab.click("Add sawdust $27") }
+  expect tab.texts(css(".summer b")) == ["13%"] and not tab.is_visible("Add sawdust $27")
+  tab.type("Width", "4")
+  expect store(tab) == ["100 tons of 405", "110", "Buried", "0 tons 0%"]
+  expect tab.texts(css("#cash")) == ["$594"]
+}
+
+test "the ice melts by just what the page said it would" {
+  tab = with_100_tons()
+  for _ in 0..2 { tab.click("Next month") }
+
+  // March is 4 degrees above freezing, so that's 105 faces at 80 pounds.
+  expect store(tab)[3] == "4.2 tons 4%"
+  tab.click("Next month")
+  expect store(tab)[0] == "95.8 tons of 405"
+}
+
+test "Boston buys at the chosen price once it's warm" {
+  tab = with_100_tons()
+  expect tab.is_visible("It's 26°F, and nobody wants ice below 60°F.")
+  for _ in 0..4 { tab.click("Next month") }
+  expect tab.is_visible("This month, 6 tons will sell for $18.")
+  tab.click("Dear $5/ton")
+  expect tab.is_visible("This month, 3.6 tons will sell for $18.")
+  tab.click("Next month")
+  expect tab.texts(css("#cash, #demand b")) == ["$693", "5.8 tons"]
+}
+
+test "building in one port leaves the others as they were" {
+  tab = with_100_tons()
+  tab.click("Havana")
+  expect store(tab)[0] == "0 tons of 60" and tab.value("Length") == "6"
+  tab.click("Build a 144-ton shed $200")
+  expect store(tab)[0] == "0 tons of 144" and tab.is_disabled("Build a 405-ton icehouse $900")
+  tab.click("Boston")
+  expect store(tab)[0] == "100 tons of 405" and tab.value("Length") == "5"
+}
