@@ -11,6 +11,13 @@
   --background: var(--night);
   --panel: #132435;
   --rule: #294158;
+  --secondary: #26405a;
+  --muted: #1b3046;
+  --accent: #2c4966;
+  --card: var(--panel);
+  --popover: var(--panel);
+  --border: var(--rule);
+  --muted-foreground: #a9bccd;
   --ice: #e3f5ff;
   --amber: #f0b860;
 }
@@ -73,3 +80,14 @@ button.icy .cost { color: #7a4a00 }
 .market .segmented { display: flex; flex-wrap: wrap; width: 100% }
 .market .segmented button { flex: 1 1 auto; padding-inline: 6px }
 .market [aria-pressed="true"] { box-shadow: inset 0 0 0 1px var(--amber) }
+
+.at-sea { display: grid; grid-template-columns: minmax(0, 1fr); gap: 12px }
+.over-town { cursor: pointer }
+
+.berth { display: grid; gap: 6px; padding: 10px 14px }
+.berth + *  { border-top: 1px solid var(--rule) }
+.berth select { width: auto; min-height: 30px; padding-block: 2px }
+.berth .controls { min-height: 30px }
+.berth .slider { min-width: 9rem }
+.whereabouts { flex: 1 1 12rem }
+.shipyard { padding: 10px 14px }

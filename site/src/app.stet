@@ -1,6 +1,8 @@
 import widgets/tooltips
 import ./rules/calendar { month_and_year }
 import ./session
+import ./views/chart_canvas { ChartCanvas }
+import ./views/fleet { Fleet }
 import ./views/port_panel { PortPanel }
 import ./words { dollars, tons }
 
@@ -8,6 +10,10 @@ view Page() {
   <div class="game dark">
     <Masthead/>
     <main>
+      <div class="at-sea">
+        <section class="panel chart" aria-label="The chart"><ChartCanvas/></section>
+        <Fleet/>
+      </div>
       <PortPanel/>
     </main>
     <tooltips.Tooltips/>

@@ -1,5 +1,9 @@
-// How amounts are written.
+// How names and amounts are written.
 import ./rules/stack { block_pounds }
+
+const ship_names: List<Text> = ["Favorite", "Trident", "Snowdrop", "Halcyon", "Tuscany", "Ice King"]
+
+pub fn ship_name(index: Int) -> Text { ship_names[index] }
 
 pub fn dollars(amount: Int) -> Text { "${amount.with_commas()}" }
 

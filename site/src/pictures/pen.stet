@@ -5,6 +5,12 @@ import math { tau }
 // A canvas has this many pixels for each unit of its picture, so that it's sharp on any screen.
 pub const sharpness = 2.0
 
+const typeface = "Georgia, 'Liberation Serif', serif"
+
+pub const ice_white = "#f4fcff"
+pub const amber = "#f0b860"
+pub const ink = "#0b1724"
+
 pub type Point = (F64, F64)
 
 pub type Pen { pub context: CanvasRenderingContext2D }
@@ -55,11 +61,22 @@ pub fn Pen.text(
   align: CanvasTextAlign = :center,
   style: Str = "",
 ) {
-  @context.font = "{style} {size}px Georgia, 'Liberation Serif', serif"
+  @context.font = "{style} {size}px {typeface}"
   @context.text_align = align
   @context.text_baseline = :middle
   @context.fill_style = color
   @context.fill_text(words, at.0, at.1)
+}
+
+// Writes on a small plate, so that the words can be read over anything.
+pub fn Pen.tag(self, color: Str, ground: Str, words: Str, center: Point) {
+  @context.font = "13px {typeface}"
+  width = @context.measure_text(words).width + 10.0
+  @context.begin_path()
+  @context.round_rect(center.0 - width / 2.0, center.1 - 9.0, width, 17.0, 3.0)
+  @context.fill_style = ground
+  @context.fill()
+  @text(color, words, center)
 }
 
 // Fills a band across the picture with colors that blend evenly from top to bottom.
@@ -84,6 +101,11 @@ pub fn Pen.stroke(self, color: Str, width: F64, dash: F64 = 0.0) {
   if dash > 0.0 { @context.set_line_dash([dash, dash]) }
   @context.stroke()
   if dash > 0.0 { @context.set_line_dash(List<F64>()) }
+}
+
+pub fn square_around(center: Point, side: F64) -> List<Point> {
+  (left, top) = (center.0 - side / 2.0, center.1 - side / 2.0)
+  [(left, top), (left + side, top), (left + side, top + side), (left, top + side)]
 }
 
 pub fn blend(from: F64, to: F64, share: F64) -> F64 { from + (to - from) * share }

@@ -1,0 +1,22 @@
+import test_tabs { BrowserTab, TestColor, css }
+import ./pictures/pen { Point, sharpness }
+
+pub const white = TestColor { r: 0xf4, g: 0xfc, b: 0xff, a: 255 }
+pub const amber = TestColor { r: 0xf0, g: 0xb8, b: 0x60, a: 255 }
+
+// Converts a point in a picture's own units to pixels on the screen.
+fn on_screen(tab: BrowserTab, canvas: Str, point: Point) -> Point {
+  pixels = tab.attribute(css(canvas), "width")?.to_float() else panic("a canvas has a width")
+  scale = tab.bounding_box(css(canvas)).width * sharpness / pixels
+  (point.0 * scale, point.1 * scale)
+}
+
+pub fn color_at(tab: BrowserTab, canvas: Str, point: Point) -> TestColor {
+  (x, y) = on_screen(tab, canvas, point)
+  tab.color_at(css(canvas), x, y)
+}
+
+pub fn point_at(tab: BrowserTab, canvas: Str, point: Point) {
+  (x, y) = on_screen(tab, canvas, point)
+  tab.point_at(css(canvas), x, y)
+}

@@ -1,0 +1,58 @@
+import test_tabs { BrowserTab, css, open_tab, wait }
+import ../helpers { color_at, white }
+
+with test_tabs
+
+fn berths(tab: BrowserTab) -> List<Text> { tab.texts(css(".whereabouts")) }
+
+fn with_ice() -> BrowserTab {
+  tab = open_tab("/")
+  expect berths(tab) == ["In Boston, with no ice to load."] and tab.is_disabled("Sail $70")
+  tab.click("Cut 180 tons $225")
+  tab
+}
+
+test "a cargo lands as promised, and its samples start a habit" {
+  tab = with_ice()
+  expect berths(tab) == ["In Boston. Of 60 tons, about 55.6 tons would reach Havana."]
+  tab.click("Sail $70")
+  expect berths(tab) == ["1 month from Havana, with 60 tons aboard."]
+  tab.click("Next month")
+  tab.click("Havana")
+  expect berths(tab) == ["Sailing home, 1 month from Boston."]
+  expect tab.is_visible("55.6 tons of 60") and tab.texts(css("#demand b")) == ["0 tons"]
+
+  // The curious take 8.75 tons at $3, and half of that becomes a habit.
+  tab.click("Next month")
+  expect tab.texts(css("#cash, #demand b")) == ["$531", "4.4 tons"]
+}
+
+test "the fare follows the plan, and a plan made at sea is for the next voyage" {
+  tab = with_ice()
+  tab.type("Destination", "Rio, 3 months")
+  tab.type("Cargo", "30")
+  tab.type("Packing", "Buried in sawdust")
+  tab.click("Sail $165")
+  tab.type("Destination", "Charleston, 1 month")
+  expect berths(tab) == ["3 months from Rio, with 30 tons aboard."]
+}
+
+test "a ship on repeat sails by herself, and a new ship has her own orders" {
+  tab = with_ice()
+  tab.click("Repeat")
+  tab.click("60-ton sloop $400")
+  tab.click("Next month")
+  expect berths(tab)[0] == "Sailing home, 1 month from Boston."
+  expect berths(tab)[1].starts_with("In Boston.") and tab.texts(css("#cash")) == ["$105"]
+}
+
+test "a cargo shows white on the chart, and leaves with its ship" {
+  tab = with_ice()
+  tab.set_frame_rate(2)
+  tab.click("Sail $70")
+  wait(2s)
+  expect color_at(tab, "#chart", (251.0, 47.0)) == white
+  tab.click("Next month")
+  wait(2s)
+  expect color_at(tab, "#chart", (251.0, 47.0)) != white
+}
