@@ -16,12 +16,12 @@ pub fn draw_cuboid(pen: Pen, camera: Camera, box: Cuboid, shades: Shades) {
   pen.polygon(shades.top, top)
 }
 
-// Ice blushes where the warm air gets at it.
+// Where the warm air gets at ice, its top blushes and its sides run wet.
 pub fn ice_shades(blush: F64) -> Shades {
   Shades {
-    top: mix(0xf4fcff, 0xffd9b8, blush),
-    left: mix(0xbfe4f5, 0xf0b596, blush),
-    right: mix(0x8cc3e3, 0xcf9184, blush),
+    top: mix(0xf4fcff, 0xffe6c4, blush),
+    left: mix(0xbfe4f5, 0x7fd6f2, blush),
+    right: mix(0x8cc3e3, 0x3f9fd8, blush),
   }
 }
 

@@ -3,8 +3,9 @@ import ../rules/calendar { Date }
 import ../rules/melting { loss_per_face }
 import ../rules/port { Port }
 import ../rules/room { Room }
+import ./figures { draw_customers }
 import ./ice { Cuboid, Shades, draw_cuboid, draw_stack }
-import ./isometric { Camera, in_blocks, yard_height, yard_width }
+import ./isometric { Camera, in_blocks }
 import ./pen { Pen, blend, mix, scatter }
 
 // The floor reaches this far beyond the squares.
@@ -15,7 +16,6 @@ const stone = Shades { top: "#8f8b82", left: "#6f6b64", right: "#57544f" }
 
 // The ice is drawn part of the way from how it was before, as the progress runs from 0 to 1.
 pub fn draw_yard(pen: Pen, before: Port, port: Port, date: Date, progress: F64, seconds: F64) {
-  pen.rect("#9db9cf", 0.0, 0.0, yard_width, yard_height)
   camera = Camera(port.stack.room)
   draw_floor(pen, camera, port)
   if port.building != :quay { draw_walls(pen, camera, port.stack.room) }
@@ -23,6 +23,8 @@ pub fn draw_yard(pen: Pen, before: Port, port: Port, date: Date, progress: F64, 
   draw_chalk(pen, camera, port)
   thaw = F64(loss_per_face(port.town.degrees(date), port.sawdust)) / 1100.0
   draw_stack(pen, port.stack, heights(before, port, progress), thaw, seconds)
+  are_served = not port.stack.is_empty() and port.market.wanted(port.town, date) > 0
+  draw_customers(pen, in_blocks(port.market.demand), are_served, seconds)
 }
 
 fn heights(before: Port, port: Port, progress: F64) -> List<F64> {
