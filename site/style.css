@@ -82,6 +82,7 @@ button.icy .cost { color: #7a4a00 }
 .market [aria-pressed="true"] { box-shadow: inset 0 0 0 1px var(--amber) }
 
 .at-sea { display: grid; grid-template-columns: minmax(0, 1fr); gap: 12px }
+#yard { touch-action: none }
 .over-town { cursor: pointer }
 
 .berth { display: grid; gap: 6px; padding: 10px 14px }

@@ -24,7 +24,7 @@ pub view PortPanel() {
       view label(town) { {town.label} }
     </tabs.Tabs>
     <tabs.Panel id="ports">
-      <YardCanvas key={session.town.name} port={@port}/>
+      <YardCanvas key={session.town.name} town={session.town}/>
       if session.town == :boston and session.date.is_cutting_season() { <Pond/> }
       <Store key={session.town.name} port={@port}/>
       <MarketStall port={@port}/>

@@ -1,5 +1,5 @@
 import test_tabs { BrowserTab, css, open_tab, wait }
-import ../helpers { color_at, white }
+import ../helpers { color_at, point_at, white }
 
 with test_tabs
 
@@ -25,4 +25,45 @@ test "the stack is drawn to its height, and blushes when it starts to melt" {
   for _ in 0..3 { tab.click("Next month") }
   wait(2s)
   expect 200 < color_at(tab, "#yard", on_middle_pile(4)).b < white.b
+}
+
+// The front corner of the floor is four squares from the middle along each side.
+const front_corner = (280.0, 288.0)
+
+fn faces(tab: BrowserTab) -> Text { tab.texts(css(".store dd"))[1] }
+
+fn carry(tab: BrowserTab, from: Point, to: Point) {
+  point_at(tab, "#yard", from)
+  tab.pointer_down()
+  point_at(tab, "#yard", to)
+  wait(1s)
+}
+
+test "a block that's dragged out leaves a hole of four faces, and shows five of its own" {
+  tab = with_cube()
+  carry(tab, on_middle_pile(4), front_corner)
+  tab.pointer_up()
+  expect faces(tab) == "114" and tab.texts(css("#ice")) == ["100 tons"]
+
+  // On top of the back corner, it shows only its four sides more.
+  carry(tab, front_corner, on_middle_pile(6))
+  tab.pointer_up()
+  expect faces(tab) == "113"
+}
+
+test "nothing moves if the drag starts on bare floor or ends in the sky" {
+  tab = with_cube()
+  carry(tab, front_corner, on_middle_pile(4))
+  tab.pointer_up()
+  carry(tab, on_middle_pile(4), (20.0, 20.0))
+  tab.pointer_up()
+  expect faces(tab) == "105"
+}
+
+test "a block is let go if the stack changes while it's being carried" {
+  tab = with_cube()
+  carry(tab, on_middle_pile(4), front_corner)
+  tab.press_in("Width", "left")
+  tab.pointer_up()
+  expect faces(tab) == "110"
 }
