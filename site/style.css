@@ -92,3 +92,4 @@ button.icy .cost { color: #7a4a00 }
 .berth .slider { min-width: 9rem }
 .whereabouts { flex: 1 1 12rem }
 .shipyard { padding: 10px 14px }
+.clock .run { min-width: 6em }

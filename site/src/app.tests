@@ -1,8 +1,7 @@
-import test_tabs { BrowserTab, css, open_tab }
+import test_tabs { open_tab }
+import ./helpers { figures }
 
 with test_tabs
-
-fn figures(tab: BrowserTab) -> List<Text> { tab.texts(css(".masthead dd")) }
 
 test "crews cut ice for wages, until the pond thaws" {
   tab = open_tab("/")

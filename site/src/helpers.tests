@@ -1,8 +1,23 @@
-import test_tabs { BrowserTab, TestColor, css }
+import json
+import test_tabs { BrowserTab, TestColor, css, open_blank_tab }
 import ./pictures/pen { Point, sharpness }
+import ./rules/game { Game }
 
 pub const white = TestColor { r: 0xf4, g: 0xfc, b: 0xff, a: 255 }
 pub const amber = TestColor { r: 0xf0, g: 0xb8, b: 0x60, a: 255 }
+
+pub fn open_saved(text: Str) -> BrowserTab {
+  tab = open_blank_tab()
+  tab.store(:local, "game", text)
+  tab.visit("/")
+  tab.set_frame_rate(2)
+  tab
+}
+
+pub fn open_game(game: Game) -> BrowserTab { open_saved(json.encode(game)) }
+
+// The month, the cash and the ice.
+pub fn figures(tab: BrowserTab) -> List<Text> { tab.texts(css(".masthead dd")) }
 
 // Converts a point in a picture's own units to pixels on the screen.
 fn on_screen(tab: BrowserTab, canvas: Str, point: Point) -> Point {

@@ -1,11 +1,16 @@
 // The game that's being played, and the only ways to change it.
+import storage
+import extra/undo
 import ./rules/game { Game }
 import ./rules/orders { Order }
 import ./rules/town { Town }
 
 const transition_ms = 700.0
+const running_month = 1s
 
-pub var game = Game(Random.below(1_000_000))
+live saved = storage.slot("game", Game(0), on.outside_change: follow_other_tab())
+
+pub var game: Game = @saved.found else new_game()
 pub live company = @game.company
 pub live date = @game.date()
 
@@ -16,26 +21,88 @@ pub var town = Town.boston
 pub var before = @game.company
 pub var progress = 1.0
 
-pub fn visit(town: Town) { @town = town }
+// Only this month's orders can be undone, so that nobody can look ahead at the weather.
+var history = undo.History<Game>.new()
+var last_order: Order? = none
+pub live can_undo = @history.can_undo()
 
-pub fn allows(order: Order) -> Bool { @game.refusal(order) is none }
+pub var is_running = false
+
+fn new_game() -> Game { Game(Random.below(1_000_000)) }
+
+pub fn visit(town: Town) { @town = town }
 
 // A control is disabled while its order would be refused, so a refusal here needs no message.
 pub fn give(order: Order) {
   var next = @game
   next.carry_out(order) catch _ { return }
+  if next == @game { return }
+  if not continues_a_slide(order) { @history.record(@game) }
+  @last_order = order
   move_to(next)
 }
 
+// A slider gives an order at each notch, and they're undone together.
+fn continues_a_slide(order: Order) -> Bool {
+  match (@last_order, order) {
+    (some(:restack(earlier, _)), :restack(town, _)) => earlier == town
+    (some(:set_plan(earlier, _)), :set_plan(ship, _)) => earlier == ship
+    else => false
+  }
+}
+
+pub fn take_back() {
+  var earlier = @game
+  @last_order = none
+  if @history.undo(edit earlier) { move_to(earlier) }
+}
+
 pub fn pass_month() {
+  if @game.is_over() { return }
   var next = @game
   next.pass_month()
+  forget_orders()
   move_to(next)
+  if @game.month() % 12 == 0 { @town = :boston }
+  if @game.is_over() or @game.news.any(item => item.is_urgent()) { @is_running = false }
+}
+
+pub fn set_running(is_running: Bool) { @is_running = is_running and not @game.is_over() }
+
+task let_months_pass {
+  run while @is_running
+
+  while not @game.is_over() {
+    pass_month()
+    await sleep(running_month)
+  }
+
+  @is_running = false
+}
+
+pub fn start_over() {
+  forget_orders()
+  @is_running = false
+  @town = :boston
+  move_to(new_game())
+}
+
+fn follow_other_tab() {
+  forget_orders()
+  @is_running = false
+  @game = @saved.found else return
+  @before = @game.company
+}
+
+fn forget_orders() {
+  @history.clear()
+  @last_order = none
 }
 
 fn move_to(take next: Game) {
   @before = @game.company
   @game = next
+  @saved.set(@game)
   animate()
 }
 

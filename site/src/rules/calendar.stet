@@ -1,4 +1,5 @@
 // The game's ten years are counted in months, from January 1806.
+import json { Json }
 import random
 
 pub const first_year = 1806
@@ -20,6 +21,8 @@ pub table Winter | crews: Int | blocks_per_crew: Int | degrees_over_usual: Int
   fair | 25 | 20 | 0  | 100
   mild | 5  | 6  | 9  | 150
 }
+
+pub Winter is Json
 
 // A month, and the winter that its year began with. Together they decide the weather.
 pub data Date { month: Month, winter: Winter }

@@ -1,4 +1,5 @@
 // Everything that the player owns, and what a month does to it.
+import json { Json }
 import ./calendar { Date }
 import ./melting { Pounds }
 import ./orders { Order, harvest }
@@ -25,6 +26,8 @@ pub type Company {
       + @ports.sum(port => port.stack.weight())
       + @ships.sum(ship => ship.hold.weight())
   claim @ports.size == Town.all.size
+
+pub Company is Json
 
 pub fn Company.new() -> Company {
   Company { ports: Town.all.map(town => Port(town)), ships: [Ship(:sloop)], cash: starting_cash }

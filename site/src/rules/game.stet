@@ -1,4 +1,5 @@
 // Ten years of trade: a company, the winters that it will meet, and its books so far.
+import json { Json }
 import ./calendar { Date, Month, Winter, draw_winters, last_month, years }
 import ./company { Company, has_same_custom, is_earned }
 import ./news { News }
@@ -14,6 +15,8 @@ pub data Entry {
   demands: List<Int>,
 }
 
+pub Entry is Json
+
 pub type Game {
   pub readonly company: Company,
   pub readonly winters: List<Winter>,
@@ -21,6 +24,8 @@ pub type Game {
   pub readonly news: List<News>,
 }
   claim @winters.size == years and @books.size <= last_month
+
+pub Game is Json
 
 pub fn Game.new(seed: Int) -> Game {
   winters = draw_winters(seed)

@@ -1,4 +1,5 @@
 // A town's habit of buying ice: how it's taught, fed and broken.
+import json { Json }
 import ./calendar { Date, last_month }
 import ./melting { Pounds }
 import ./stack { block_pounds }
@@ -13,6 +14,8 @@ pub table Pricing | label: Str | price_percent: Int | buying_percent: Int | teac
   closed          | "Closed"   | 0                  | 0                   | 0
 }
 
+pub Pricing is Json
+
 // The demand is in pounds a month. Only `trade` can change it, or what the town has bought.
 pub type Market {
   pub readonly demand: Pounds,
@@ -20,6 +23,8 @@ pub type Market {
   pub readonly had_ice_this_summer: Bool = false,
   pub pricing: Pricing,
 }
+
+pub Market is Json
 
 // Only Boston starts with any use for ice.
 pub fn Market.new(town: Town) -> Market {

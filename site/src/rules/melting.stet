@@ -1,4 +1,5 @@
 // How fast ice melts, for each face of a block that meets the air.
+import json { Json }
 
 pub const freezing = 32
 
@@ -14,6 +15,8 @@ pub table Sawdust | label: Str | layers: Int | leak: Int {
   packed          | "Packed"   | 2           | 40
   buried          | "Buried"   | 3           | 25
 }
+
+pub Sawdust is Json
 
 pub fn Sawdust.thicker(self) -> Sawdust { Sawdust.all.get(@layers + 1) else self }
 

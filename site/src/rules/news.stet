@@ -1,4 +1,5 @@
 // What the player is told at the start of a month.
+import json { Json }
 import ./calendar { Date, Winter }
 import ./company { Company }
 import ./port { Port }
@@ -15,6 +16,8 @@ pub type News =
   | ran_out(Town)
   | habit_at_risk(Town)
   | habit_broken(Town)
+
+pub News is Json
 
 // Whether time should stop running, so that the player can act on it.
 pub fn News.is_urgent(self) -> Bool {

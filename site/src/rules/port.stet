@@ -1,4 +1,5 @@
 // What the company has in one town: a place to keep ice, and a market to sell it in.
+import json { Json }
 import ./calendar { Date }
 import ./market { Market }
 import ./melting { Pounds, Sawdust }
@@ -15,6 +16,8 @@ pub table Building | label: Str  | room: Room                                | c
   vault            | "vault"     | Room { length: 12, width: 12, height: 8 } | 3000
 }
 
+pub Building is Json
+
 pub fn Building.next(self) -> Building? { Building.all.get(Int(self) + 1) }
 
 pub data Port {
@@ -25,6 +28,8 @@ pub data Port {
   sawdust: Sawdust = :bare,
   market: Market,
 }
+
+pub Port is Json
 
 // What one month did in a port.
 pub data Outcome { sold: Pounds, takings: Dollars, melted: Pounds }

@@ -1,12 +1,17 @@
 // The space that ice is stacked in, measured in blocks. The squares of its floor are numbered row
 // by row.
+import json { Json }
 
 pub type Side = Int where 1 <= it <= 12
 
 pub data Room { length: Side, width: Side, height: Side }
 
+pub Room is Json
+
 // A rectangle in the middle of the floor, which is stacked to the roof before the rest is used.
 pub data Footprint { length: Side, width: Side }
+
+pub Footprint is Json
 
 pub fn Room.squares(self) -> Int { @length * @width }
 

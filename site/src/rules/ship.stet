@@ -1,4 +1,5 @@
 // Ships, and the voyages on which their cargoes shrink.
+import json { Json }
 import ./calendar { Date }
 import ./melting { Pounds, Sawdust }
 import ./room { Room }
@@ -12,15 +13,23 @@ pub table Rig | label: Str | room: Room                               | cost: In
   clipper     | "clipper"  | Room { length: 10, width: 7, height: 5 } | 3500      | 70
 }
 
+pub Rig is Json
+
 pub type Destination = Town where it != :boston
 pub type Tons = Int where 1 <= it <= 350
 
 // A ship's orders for its next voyage.
 pub data Plan { to: Destination, tons: Tons, sawdust: Sawdust, repeats: Bool = false }
 
+pub Plan is Json
+
 pub type Leg = docked | outbound | anchored | homebound
 
+pub Leg is Json
+
 pub data Landing { town: Town, month: Int, loaded: Pounds, landed: Pounds }
+
+pub Landing is Json
 
 pub data Ship {
   rig: Rig,
@@ -33,6 +42,8 @@ pub data Ship {
   months_from_home: Int = 0,
   landings: List<Landing> = [],
 }
+
+pub Ship is Json
 
 pub fn Ship.new(rig: Rig) -> Ship {
   claim result.hold.weight() == 0

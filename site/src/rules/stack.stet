@@ -1,5 +1,6 @@
 // A stack of ice is a pile of blocks on each square of a floor. A pile settles as it melts, so only
 // its top block is ever less than whole.
+import json { Json }
 import ./melting { Pounds, Sawdust, loss_per_face }
 import ./room { Footprint, Room }
 
@@ -9,6 +10,8 @@ pub const block_pounds = 2000
 pub type Stack { pub readonly room: Room, pub readonly piles: List<Pounds> }
   claim @piles.size == @room.squares()
   claim every pile in @piles { pile <= @room.height * block_pounds }
+
+pub Stack is Json
 
 pub fn Stack.new(room: Room) -> Stack {
   claim result.weight() == 0 and result.room == room

@@ -1,4 +1,5 @@
 // The towns, their climates, and what ice is worth in them.
+import json { Json }
 import ./calendar { Date }
 
 // A town's appetite is the most tons a month that it can be taught to want. Its worth is the fair
@@ -13,6 +14,8 @@ pub table Town | label: Str | months_away: Int | coldest: Int | hottest: Int | a
   rio         | "Rio"         | 3 | 70 | 88 | 50 | 50
   calcutta    | "Calcutta"    | 5 | 74 | 96 | 80 | 70
 }
+
+pub Town is Json
 
 // Nobody buys ice in air that's cooler than this.
 pub const coolest_for_selling = 60

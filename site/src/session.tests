@@ -1,0 +1,63 @@
+import json
+import test_tabs { open_tab, wait }
+import ./helpers { figures, open_game, open_saved }
+
+with test_tabs
+
+const opening: List<Text> = ["January 1806", "$800", "0 tons"]
+
+test "Undo takes back a whole slide at once, and can't reach into last month" {
+  tab = open_tab("/")
+  tab.click("Fair")
+  expect tab.is_disabled("Undo")
+  tab.click("Cut 180 tons $225")
+  for length in ["8", "7", "6"] { tab.type("Length", length) }
+  tab.click("Undo")
+  expect tab.value("Length") == "9" and figures(tab)[2] == "180 tons"
+  tab.click("Undo")
+  expect figures(tab) == opening
+  tab.click("Cut 180 tons $225")
+  tab.click("Next month")
+  expect tab.is_disabled("Undo")
+}
+
+test "time runs until a ship comes home, or until it's paused" {
+  tab = open_game(Game(1))
+  for button in ["Cut 180 tons $225", "Sail $70", "Run"] { tab.click(button) }
+  wait(4s)
+  expect figures(tab)[0] == "March 1806"
+  tab.click("Run")
+  tab.click("Pause")
+  wait(2s)
+  expect figures(tab)[0] == "April 1806"
+}
+
+test "a game outlasts a reload, and a new one has to be confirmed" {
+  tab = open_tab("/")
+  for button in ["Cut 180 tons $225", "Next month", "New game", "Cancel"] { tab.click(button) }
+  tab.reload()
+  expect figures(tab) == ["February 1806", "$575", "180 tons"]
+  for button in ["New game", "Start over"] { tab.click(button) }
+  expect figures(tab) == opening
+}
+
+test "two tabs play one game, and neither can undo the other's work" {
+  first = open_tab("/")
+  second = open_tab("/")
+  first.click("Cut 180 tons $225")
+  second.click("Sail $70")
+  expect figures(first) == ["January 1806", "$505", "180 tons"] and first.is_disabled("Undo")
+}
+
+test "a saved game whose pounds don't add up isn't loaded" {
+  rich = json.encode(Game(1)).replace(`"cash":800`, `"cash":900`)
+  expect figures(open_saved(rich))[1] == "$900"
+  expect figures(open_saved(rich.replace(`"cut":0`, `"cut":1`))) == opening
+}
+
+test "play goes on when nothing can be saved" {
+  tab = open_tab("/")
+  tab.set_storage_full(true)
+  tab.click("Cut 180 tons $225")
+  expect figures(tab)[2] == "180 tons"
+}
