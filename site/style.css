@@ -61,7 +61,7 @@ button.icy .cost { color: #7a4a00 }
 
 .pond { display: flex; flex-wrap: wrap; align-items: center; gap: 8px 16px; min-height: 54px; padding: 8px 14px; background: #1c3a52 }
 
-.game main { display: grid; grid-template-columns: minmax(0, 4fr) minmax(0, 3fr); gap: 12px; align-items: start }
+.game main, .bulletin { display: grid; grid-template-columns: minmax(0, 4fr) minmax(0, 3fr); gap: 12px; align-items: start }
 
 .port [role="tablist"] { gap: 0; margin: 0; padding-inline: 6px }
 .port [role="tab"] { flex: 1 0 auto; justify-content: center; padding-inline: 6px }
@@ -93,3 +93,10 @@ button.icy .cost { color: #7a4a00 }
 .whereabouts { flex: 1 1 12rem }
 .shipyard { padding: 10px 14px }
 .clock .run { min-width: 6em }
+
+/* The bulletin keeps its height, so that the controls under it stay put from month to month. */
+.bulletin { align-items: stretch; margin-bottom: 12px; font: 1.08rem/1.3 var(--font-heading) }
+.bulletin p { align-content: center; height: 4.3em; padding: 2px 14px; border-radius: 10px; overflow-y: auto }
+.news { background: var(--panel); border: 1px solid var(--rule) }
+.news .urgent { color: var(--amber) }
+.advice { background: #f3e7cb; color: #33271a }

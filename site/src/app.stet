@@ -1,5 +1,6 @@
 import widgets/dialog
 import widgets/tooltips
+import ./views/bulletin { Bulletin }
 import ./views/chart_canvas { ChartCanvas }
 import ./views/fleet { Fleet }
 import ./views/masthead { Masthead }
@@ -8,6 +9,7 @@ import ./views/port_panel { PortPanel }
 view Page() {
   <div class="game dark">
     <Masthead/>
+    <Bulletin/>
     <main>
       <div class="at-sea">
         <section class="panel chart" aria-label="The chart"><ChartCanvas/></section>

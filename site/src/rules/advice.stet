@@ -1,0 +1,56 @@
+// The clerk's one piece of advice, which teaches the game as it's played.
+import ./game { Game }
+import ./port { Port }
+import ./stack { block_pounds }
+import ./town { Town }
+
+pub type Advice =
+  | cut_ice
+  | hold_reserves
+  | restack(Town)
+  | add_sawdust(Town)
+  | build_shed(Town)
+  | offer_samples(Town)
+  | raise_price(Town)
+  | sail(ship: Int)
+  | expand
+  | wait_for_winter
+  | let_time_pass
+
+pub fn advice_for(game: Game) -> Advice {
+  store = game.company.port(:boston).stack
+  is_low = game.company.crews_out == 0 and store.pounds() * 3 < store.space()
+  if is_low and game.refusal(:cut(1)) is none { return :cut_ice }
+  if game.expects_mild_winter() and game.company.remaining() > 0 { return :hold_reserves }
+  for port in game.company.ports {
+    if for_port(game, port) is some(advice) { return advice }
+  }
+
+  for i, ship in game.company.ships {
+    if not ship.plan.repeats and game.refusal(:sail(i)) is none { return :sail(i) }
+  }
+
+  if game.refusal(:buy_ship(:brig)) is none and game.company.ships.size < 3 { return :expand }
+  if game.company.remaining() == 0 { :wait_for_winter } else { :let_time_pass }
+}
+
+fn for_port(game: Game, port: Port) -> Advice? {
+  if port.stack.is_empty() { return none }
+  (town, demand) = (port.town, port.market.demand)
+  gives_samples = port.market.pricing == :samples
+  if demand == 0 and not gives_samples { return :offer_samples(town) }
+  if gives_samples and demand * 3 >= town.appetite * block_pounds * 2 { return :raise_price(town) }
+
+  // A few blocks aren't worth the trouble of keeping.
+  if port.stack.pounds() < 20 * block_pounds { return none }
+  if port.building == :quay and game.refusal(:build(town)) is none { return :build_shed(town) }
+  if is_sprawling(port) { return :restack(town) }
+  if game.refusal(:add_sawdust(town)) is none { :add_sawdust(town) } else { none }
+}
+
+// Whether restacking would hide over a tenth of the faces.
+fn is_sprawling(take port: Port) -> Bool {
+  faces = port.stack.exposed_faces()
+  port.restack(port.stack.room.snug_footprint(port.stack.pounds().ceil_div(block_pounds)))
+  port.stack.exposed_faces() * 10 < faces * 9
+}

@@ -1,0 +1,56 @@
+// The month's news and the clerk's advice, put into words.
+import ../rules/advice { Advice, advice_for }
+import ../rules/news { News }
+import ../session
+import ../words { ship_name, tons }
+
+pub view Bulletin() {
+  <div class="bulletin">
+    <p class="news" role="status" tabindex="0">
+      if session.game.news.is_empty() { <span>"No news this month."</span> }
+      for i, item in session.game.news.sorted_by(item => not item.is_urgent()) key i {
+        <span class.urgent={item.is_urgent()}>{headline(item)}</span>
+        " "
+      }
+    </p>
+    <p class="advice"><b>"Your clerk: "</b><span>{counsel(advice_for(session.game))}</span></p>
+  </div>
+}
+
+fn headline(news: News) -> Text {
+  match news {
+    :winter(:hard) => "A hard winter. The pond is frozen two feet thick."
+    :winter(:fair) => "The pond has frozen, and its ice is free to whoever cuts it."
+    :winter(:mild) =>
+      "A mild winter! There's hardly any ice to cut, and prices are up by half all year."
+    :mild_winter_ahead => "The almanac foretells a mild winter."
+    :landed(ship, landing) => "{ship_name(ship)} reached {landing.town.label} with {tons(landing.landed)} of her {tons(landing.loaded)}."
+    :awaits_orders(ship) => "{ship_name(ship)} is home, and awaits orders."
+    :unpaid(ship) => "{ship_name(ship)} couldn't sail, for want of money."
+    :first_customers(town) => "{town.label} has got a taste for ice."
+    :ran_out(town) => "{town.label} has run out of ice."
+    :habit_at_risk(town) => "{town.label} will lose the habit unless ice reaches it this summer. A ship must be on its way this month."
+    :habit_broken(town) => "After a summer without ice, {town.label} has lost the habit."
+  }
+}
+
+fn counsel(advice: Advice) -> Text {
+  match advice {
+    :cut_ice => "Send crews onto Boston's pond. There'll be no more ice after February."
+    :hold_reserves =>
+      "A mild winter is coming. Keep ice back now, and it will be worth half as much again."
+    :restack(town) =>
+      "The stack in {town.label} sprawls. Narrow its length and width, so fewer faces meet the air."
+    :add_sawdust(town) => "More sawdust would slow the melting in {town.label}."
+    :build_shed(town) =>
+      "Our ice lies on an open quay in {town.label}. A shed there could be packed with sawdust."
+    :offer_samples(town) =>
+      "Nobody in {town.label} has a use for ice. Cheap samples would teach them."
+    :raise_price(town) =>
+      "{town.label} has the habit now. Stop the samples, and ask a proper price."
+    :sail(ship) => "{ship_name(ship)} lies idle. Choose a hot port, and let her sail."
+    :expand => "We can afford another ship. The farthest towns pay the most, and big cargoes last the longest."
+    :wait_for_winter => "The ice is all gone. Press Run, and wait for January."
+    :let_time_pass => "All's in hand. Go on to next month."
+  }
+}
