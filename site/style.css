@@ -63,6 +63,7 @@ button.icy .cost { color: #7a4a00 }
 
 .game main, .bulletin { display: grid; grid-template-columns: minmax(0, 4fr) minmax(0, 3fr); gap: 12px; align-items: start }
 
+.port { position: sticky; top: 60px }
 .port [role="tablist"] { gap: 0; margin: 0; padding-inline: 6px }
 .port [role="tab"] { flex: 1 0 auto; justify-content: center; padding-inline: 6px }
 .port [role="tabpanel"] { margin: 0; padding: 0 }
@@ -100,3 +101,16 @@ button.icy .cost { color: #7a4a00 }
 .news { background: var(--panel); border: 1px solid var(--rule) }
 .news .urgent { color: var(--amber) }
 .advice { background: #f3e7cb; color: #33271a }
+
+.ledger { grid-column: 1 / -1 }
+.ledger header { display: flex; flex-wrap: wrap; align-items: center; justify-content: space-between; gap: 8px; padding: 10px 14px }
+.ledger > p { padding: 10px 14px }
+.ledger .accounts { --background: var(--panel); margin: 0 14px 10px }
+.sideways { overflow-x: auto }
+#chronicle { min-width: 960px }
+
+/* The four totals read as an equation. */
+.balance { flex-wrap: wrap; column-gap: 0 }
+.balance div + div { position: relative; padding-inline-start: 2.2rem }
+.balance div + div::before { content: "+"; position: absolute; inset: auto auto 0 0.8rem; font-size: 1.1rem }
+.balance div:nth-child(2)::before { content: "=" }

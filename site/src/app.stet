@@ -3,6 +3,7 @@ import widgets/tooltips
 import ./views/bulletin { Bulletin }
 import ./views/chart_canvas { ChartCanvas }
 import ./views/fleet { Fleet }
+import ./views/ledger { Ledger }
 import ./views/masthead { Masthead }
 import ./views/port_panel { PortPanel }
 
@@ -16,6 +17,7 @@ view Page() {
         <Fleet/>
       </div>
       <PortPanel/>
+      <Ledger/>
     </main>
     <dialog.ConfirmDialog/>
     <tooltips.Tooltips/>

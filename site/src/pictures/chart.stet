@@ -39,8 +39,7 @@ fn draw_sea(pen: Pen) {
     pen.line("#ffffff16", [(x, y), (x + 4.0, y - 2.0), (x + 8.0, y), (x + 12.0, y - 2.0)])
   }
 
-  draw_compass(pen, (702.0, 345.0))
-  pen.text("#ffffff50", "Atlantic Ocean", (375.0, 36.0), size: 15, style: "italic")
+  draw_compass(pen, (70.0, 282.0))
 }
 
 fn draw_compass(pen: Pen, center: Point) {

@@ -8,6 +8,7 @@ pub const sharpness = 2.0
 const typeface = "Georgia, 'Liberation Serif', serif"
 
 pub const ice_white = "#f4fcff"
+pub const meltwater = "#3f8fc8"
 pub const amber = "#f0b860"
 pub const ink = "#0b1724"
 
@@ -59,9 +60,8 @@ pub fn Pen.text(
   at: Point,
   size: Int = 13,
   align: CanvasTextAlign = :center,
-  style: Str = "",
 ) {
-  @context.font = "{style} {size}px {typeface}"
+  @context.font = "{size}px {typeface}"
   @context.text_align = align
   @context.text_baseline = :middle
   @context.fill_style = color

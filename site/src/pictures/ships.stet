@@ -1,10 +1,10 @@
-// Draws the fleet on the chart. A cargo shrinks inside the outline of what was loaded.
+// Draws the fleet on the chart. A white cargo sinks inside the blue shape of what was loaded.
 import browser
 import ../rules/ship { Ship }
 import ./chart { ice_side }
 import ./geography { along_lane, distance, place_of }
 import ./isometric { in_blocks }
-import ./pen { Pen, Point, blend, ice_white, square_around }
+import ./pen { Pen, Point, blend, ice_white, meltwater }
 
 pub fn draw_fleet(pen: Pen, before: [Ship], ships: [Ship], progress: F64) {
   for berth, ship in ships {
@@ -44,7 +44,7 @@ fn cargo_tons(earlier: Ship, ship: Ship, progress: F64) -> F64 {
 }
 
 // The middle of the deck is at the origin.
-pub fn draw_ship(pen: Pen, ship: Ship, tons: F64) {
+fn draw_ship(pen: Pen, ship: Ship, tons: F64) {
   half = ice_side(F64(ship.rig.room.blocks())) / 2.0 + 1.5
   (bow, stern, top) = (half + 13.0, -half - 9.0, -half - 16.0)
   pen.polygon("#e2b988", [(half, top), (half, -2.0), (bow + 2.0, -3.0)])
@@ -63,7 +63,8 @@ pub fn draw_ship(pen: Pen, ship: Ship, tons: F64) {
   pen.polygon("#8a5230", [(stern, -1.0), (bow, -1.0), (bow - 6.0, 6.0), (stern + 3.0, 6.0)])
   pen.line("#e2b988", [(stern + 1.0, 1.5), (bow - 2.5, 1.5)], width: 0.8)
   if tons <= 0.0 { return }
-  (loaded, left) = (ice_side(in_blocks(ship.loaded)), ice_side(tons))
-  pen.outline("#f4fcff90", square_around((0.0, -1.0 - loaded / 2.0), loaded), width: 0.7)
-  pen.polygon(ice_white, square_around((0.0, -1.0 - left / 2.0), left))
+  side = ice_side(max(tons, in_blocks(ship.loaded)))
+  height = ice_side(tons) * ice_side(tons) / side
+  pen.rect(meltwater, -side / 2.0, -1.0 - side, side, side)
+  pen.rect(ice_white, -side / 2.0, -1.0 - height, side, height)
 }
