@@ -114,3 +114,21 @@ button.icy .cost { color: #7a4a00 }
 .balance div + div { position: relative; padding-inline-start: 2.2rem }
 .balance div + div::before { content: "+"; position: absolute; inset: auto auto 0 0.8rem; font-size: 1.1rem }
 .balance div:nth-child(2)::before { content: "=" }
+
+.ending {
+  display: grid;
+  justify-items: center;
+  gap: 12px;
+  margin-bottom: 12px;
+  padding: 24px;
+  border-radius: 10px;
+  background: #f3e7cb;
+  color: #33271a;
+  text-align: center;
+  outline: none;
+  scroll-margin-top: 10rem;
+}
+
+.ending h2 { font-size: 2.8rem; font-style: italic }
+.ending p { max-width: 36em; font: 1.2rem/1.4 var(--font-heading) }
+.ending + main .ledger { order: -2 }

@@ -1,7 +1,9 @@
 import widgets/dialog
 import widgets/tooltips
+import ./session
 import ./views/bulletin { Bulletin }
 import ./views/chart_canvas { ChartCanvas }
+import ./views/ending { Ending }
 import ./views/fleet { Fleet }
 import ./views/ledger { Ledger }
 import ./views/masthead { Masthead }
@@ -10,7 +12,7 @@ import ./views/port_panel { PortPanel }
 view Page() {
   <div class="game dark">
     <Masthead/>
-    <Bulletin/>
+    if session.game.is_over() { <Ending/> } else { <Bulletin/> }
     <main>
       <div class="at-sea">
         <section class="panel chart" aria-label="The chart"><ChartCanvas/></section>

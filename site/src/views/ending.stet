@@ -1,0 +1,33 @@
+import ../rules/game { Game }
+import ../session
+import ../words { dollars, percent, tons }
+
+pub const kings_fortune = 100_000
+
+fn title(game: Game) -> Text {
+  cash = game.company.cash
+  if game.is_ruined() { return "Ruined" }
+  if cash >= kings_fortune { return "The Ice King" }
+  if cash >= 40_000 { return "A merchant prince" }
+  if cash >= 5000 { "An honest ice dealer" } else { "A seller of puddles" }
+}
+
+fn verdict(game: Game) -> Text {
+  company = game.company
+  if game.is_ruined() {
+    return "You have no ice left, and too little money to pay a crew."
+  }
+
+  towns = company.ports.count(port => port.market.demand > 0).with_noun("town", "towns")
+  "After ten years you have {dollars(company.cash)}, and customers in {towns}. You cut "
+    + "{tons(company.cut)} of winter, sold {percent(company.sold(), company.cut)} of it, and lost "
+    + "{percent(company.melted, company.cut)} to the warm air."
+}
+
+pub view Ending() {
+  <section class="ending" aria-label="The end" tabindex="-1" autofocus>
+    <h2>{title(session.game)}</h2>
+    <p>{verdict(session.game)}</p>
+    <button on.click={session.start_over()}>"Play again"</button>
+  </section>
+}

@@ -1,0 +1,34 @@
+import test_tabs { css, open_tab, wait }
+import ../helpers { figures, open_game }
+import ../rules/merchant { played }
+
+with test_tabs
+
+test "the tenth December closes the books, and a new game can begin" {
+  var game = Game(1)
+  game.carry_out(:cut(1))
+  for _ in 0..119 { game.pass_month() }
+  tab = open_game(game)
+  tab.click("Run")
+  wait(2s)
+  expect tab.texts(css(".ending h2")) == ["A seller of puddles"] and tab.is_disabled("Next month")
+  expect tab.has_text(css(".ending p"), "customers in 0 towns. You cut 20 tons of winter")
+  tab.click("Play again")
+  wait(2s)
+  expect figures(tab) == ["January 1806", "$800", "0 tons"]
+}
+
+test "a careful merchant is crowned" {
+  // He sells 4,752 tons and loses 3,487, of the 8,240 or so that he cuts.
+  tab = open_game(played(120))
+  expect tab.is_visible("The Ice King")
+  expect tab.has_text(css(".ending p"), "sold 58% of it, and lost 42%")
+}
+
+test "spending everything on ships is ruin, which can be undone" {
+  tab = open_tab("/")
+  for _ in 0..2 { tab.click("60-ton sloop $400") }
+  expect tab.is_visible("Ruined")
+  tab.click("Undo")
+  expect not tab.is_visible("Ruined") and figures(tab)[1] == "$400"
+}
