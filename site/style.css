@@ -132,3 +132,28 @@ button.icy .cost { color: #7a4a00 }
 .ending h2 { font-size: 2.8rem; font-style: italic }
 .ending p { max-width: 36em; font: 1.2rem/1.4 var(--font-heading) }
 .ending + main .ledger { order: -2 }
+
+dialog.help { width: min(40rem, 100vw - 2rem); max-width: none }
+.help h2 { font-size: 1.7rem; font-style: italic; outline: none }
+.help p { margin-block: 0.7em; font: 1.1rem/1.35 var(--font-heading) }
+.help b { color: var(--amber) }
+.help dl { margin-block: 1em }
+
+/* In one column the port comes first, since that's where a game begins. */
+@media (width < 1000px) {
+  .game main { grid-template-columns: minmax(0, 1fr) }
+  .port { position: static; order: -1 }
+}
+
+@media (width < 680px) {
+  .game { padding-inline: 8px }
+  .masthead { top: -2.6rem }
+  .masthead h1, .clock { width: 100% }
+  .masthead .figures { flex: 1; justify-content: space-between; column-gap: 8px }
+  .clock .primary { flex: 1 }
+  .bulletin { grid-template-columns: minmax(0, 1fr); gap: 6px; font-size: 1rem }
+  .store .figures { display: grid; grid-template-columns: 1fr 1fr }
+  .summer { width: 100%; text-align: start }
+  .pond button { width: 100% }
+  #chart { min-width: 660px }
+}

@@ -1,26 +1,47 @@
 import widgets/dialog
+import widgets/shortcuts
 import widgets/tooltips
 import ./session
 import ./views/bulletin { Bulletin }
 import ./views/chart_canvas { ChartCanvas }
 import ./views/ending { Ending }
 import ./views/fleet { Fleet }
+import ./views/help { Help }
 import ./views/ledger { Ledger }
 import ./views/masthead { Masthead }
 import ./views/port_panel { PortPanel }
 
+var shows_help = false
+var listener = shortcuts.Listener()
+
+fn press(key: KeyEvent) {
+  shortcut = @listener.press(key, help.commands) else return
+  match shortcut {
+    :next_month => session.pass_month()
+    :run => session.set_running(not session.is_running)
+    :undo => session.take_back()
+    :help => show_help()
+  }
+}
+
+fn show_help() {
+  session.set_running(false)
+  @shows_help = true
+}
+
 view Page() {
-  <div class="game dark">
-    <Masthead/>
+  <div class="game dark" on.keydown={press(event)}>
+    <Masthead on.help={show_help()}/>
     if session.game.is_over() { <Ending/> } else { <Bulletin/> }
     <main>
       <div class="at-sea">
-        <section class="panel chart" aria-label="The chart"><ChartCanvas/></section>
+        <section class="panel sideways" aria-label="The chart"><ChartCanvas/></section>
         <Fleet/>
       </div>
       <PortPanel/>
       <Ledger/>
     </main>
+    if @shows_help { <Help on.close={@shows_help = false}/> }
     <dialog.ConfirmDialog/>
     <tooltips.Tooltips/>
   </div>

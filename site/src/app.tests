@@ -1,5 +1,6 @@
-import test_tabs { open_tab }
-import ./helpers { figures }
+import test_tabs { css, open_tab, wait }
+import ./helpers { figures, open_game }
+import ./rules/merchant { played }
 
 with test_tabs
 
@@ -20,4 +21,30 @@ test "cutting again and again hires only the crews whose ice would fit" {
   tab.click("Cut 180 tons $225")
   tab.click("Cut 45 tons $75")
   expect tab.is_visible("There's no room for more ice.")
+}
+
+test "the keys pass time and undo, but time stands still behind the help" {
+  tab = open_game(played(0))
+  tab.click("Cut 180 tons $225")
+  for key in ["ctrl+z", "n", "r", "?", "n"] { tab.press(key) }
+  wait(2s)
+  tab.click("Back to the ice")
+  expect figures(tab) == ["March 1806", "$800", "0 tons"]
+}
+
+test "a busy game fits a phone" {
+  set_time_limit(120s)
+  tab = open_game(played(84))
+  tab.resize(each(360, 820), 800)
+  expect not tab.overflows_horizontally(css("html"))
+  expect not tab.overflows_horizontally(css(".store"))
+    and not tab.overflows_horizontally(css(".fleet"))
+}
+
+test "the books still balance after someone presses things at random" {
+  set_time_limit(120s)
+  tab = open_game(played(each(0, 60)))
+  tab.run_random_steps(40)
+  pounds = tab.texts(css(".balance dd")).filter_map(total => total.replace(",", "").to_int())
+  expect pounds[0] == pounds[1] + pounds[2] + pounds[3]
 }

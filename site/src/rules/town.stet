@@ -1,6 +1,6 @@
 // The towns, their climates, and what ice is worth in them.
 import json { Json }
-import ./calendar { Date }
+import ./calendar { Date, Winter }
 
 // A town's appetite is the most tons a month that it can be taught to want. Its worth is the fair
 // price of a ton, in dollars, when the air is at 90 degrees.
@@ -46,4 +46,9 @@ pub fn Town.fair_price(self, date: Date) -> Int {
 
   if not @is_warm(date) { return 0 }
   @worth * (@degrees(date) - 50) * date.winter.price_percent / (40 * 100)
+}
+
+// The fair price in the town's hottest month.
+pub fn Town.best_price(self, winter: Winter) -> Int {
+  @fair_price(Date { month: if self == :rio { 1 } else { 7 }, winter })
 }

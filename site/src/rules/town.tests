@@ -15,5 +15,6 @@ test "Rio's summer is December to February" {
   months = List.filled_by(12, month => month)
   expect months.filter(month => Town.rio.is_summer(month)) == [0, 1, 11]
   expect months.filter(month => Town.havana.is_summer(month)) == [5, 6, 7]
+  expect Town.rio.best_price(:fair) == 47
   expect Town.rio.degrees(fair(1)) == 88
 }

@@ -19,11 +19,15 @@ fn outlook(port: Port, date: Date) -> Text {
     return "This month, {tons(outcome.sold)} will sell for {dollars(outcome.takings)}."
   }
 
+  if port.stack.is_empty() {
+    best = dollars(port.town.best_price(date.winter))
+    return "There's no ice here. At the height of summer, a fair price is {best} a ton."
+  }
+
   if not port.town.is_warm(date) {
     return "It's {port.town.degrees(date)}°F, and nobody wants ice below {coolest_for_selling}°F."
   }
 
-  if port.stack.is_empty() { return "There's no ice here to sell." }
   if port.market.pricing == :closed { return "You're keeping your ice, and selling none." }
   "Nobody here has a use for ice. Try samples."
 }

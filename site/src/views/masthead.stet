@@ -19,7 +19,7 @@ action ask_to_start_over() {
   }
 }
 
-pub view Masthead() {
+pub view Masthead(on.help) {
   <header class="masthead">
     <h1>"Selling the Winter"</h1>
     <dl class="figures">
@@ -28,6 +28,14 @@ pub view Masthead() {
       <div><dt>"Ice"</dt><dd id="ice">{tons(session.company.remaining())}</dd></div>
     </dl>
     <div class="clock">
+      <button
+        class="ghost icon"
+        aria-label="How to play"
+        data-tip="How to play"
+        on.click={on.help()}
+      >
+        <Icon name={icons.book_open}/>
+      </button>
       <button
         class="ghost icon"
         aria-label="New game"

@@ -12,7 +12,9 @@ pub view Pond() {
   <section class="pond" aria-label="The pond">
     <h3>"The pond"</h3>
     if session.game.refusal(:cut(1)) is some(refusal) {
-      <p>{refusal.reason}</p>
+      <p>
+        if refusal == :no_money { "You can't afford another crew." } else { {refusal.reason} }
+      </p>
     } else {
       <label class="slider">
         <span>{@crews.with_noun("crew", "crews")}</span>

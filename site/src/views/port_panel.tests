@@ -51,6 +51,7 @@ test "Boston buys at the chosen price once it's warm" {
 test "building in one port leaves the others as they were" {
   tab = with_100_tons()
   tab.click("Havana")
+  expect tab.has_text(css("#outlook"), "a fair price is $20 a ton")
   expect store(tab)[0] == "0 tons of 60" and tab.value("Length") == "6"
   tab.click("Build a 144-ton shed $200")
   expect store(tab)[0] == "0 tons of 144" and tab.is_disabled("Build a 405-ton icehouse $900")
