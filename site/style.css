@@ -8,9 +8,15 @@
   --font-size: 14px;
   --font-heading: Georgia, "Liberation Serif", serif;
   --night: #0b1724;
-  --background: var(--night);
   --panel: #132435;
   --rule: #294158;
+  --ice: #e3f5ff;
+  --amber: #f0b860;
+}
+
+/* The page is always dark, and the look's grays lean toward the sea. */
+:root:has(.dark) {
+  --background: var(--night);
   --secondary: #26405a;
   --muted: #1b3046;
   --accent: #2c4966;
@@ -18,11 +24,10 @@
   --popover: var(--panel);
   --border: var(--rule);
   --muted-foreground: #a9bccd;
-  --ice: #e3f5ff;
-  --amber: #f0b860;
 }
 
 canvas { display: block; width: 100%; height: auto }
+h2, h3 { font-family: var(--font-heading) }
 h1, h2, h3, p, dl, dd { margin: 0 }
 h2 { font-size: 1.2rem; font-weight: 400 }
 h3 { font-size: 1.05rem; font-weight: 400 }
@@ -105,7 +110,7 @@ button.icy .cost { color: #7a4a00 }
 .ledger { grid-column: 1 / -1 }
 .ledger header { display: flex; flex-wrap: wrap; align-items: center; justify-content: space-between; gap: 8px; padding: 10px 14px }
 .ledger > p { padding: 10px 14px }
-.ledger .accounts { --background: var(--panel); margin: 0 14px 10px }
+.ledger .accounts { --row-background: var(--panel); margin: 0 14px 10px }
 .sideways { overflow-x: auto }
 #chronicle { min-width: 960px }
 
@@ -154,6 +159,9 @@ dialog.help { width: min(40rem, 100vw - 2rem); max-width: none }
   .bulletin { grid-template-columns: minmax(0, 1fr); gap: 6px; font-size: 1rem }
   .store .figures { display: grid; grid-template-columns: 1fr 1fr }
   .summer { width: 100%; text-align: start }
+  .balance dd { font-size: 0.85rem }
+  .balance div + div { padding-inline-start: 1.1rem }
+  .balance div + div::before { left: 0.3rem; font-size: 0.85rem }
   .pond button { width: 100% }
   #chart { min-width: 660px }
 }

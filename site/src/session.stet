@@ -64,7 +64,7 @@ pub fn pass_month() {
   forget_orders()
   move_to(next)
   if @game.month() % 12 == 0 { @town = :boston }
-  if @game.is_over() or @game.news.any(item => item.is_urgent()) { @is_running = false }
+  if @game.news.any(item => item.is_urgent()) { @is_running = false }
 }
 
 pub fn set_running(is_running: Bool) { @is_running = is_running and not @game.is_over() }
@@ -72,12 +72,11 @@ pub fn set_running(is_running: Bool) { @is_running = is_running and not @game.is
 task let_months_pass {
   run while @is_running
 
-  while not @game.is_over() {
+  loop {
+    // allow(stops-itself): urgent news stops the clock, and there's nothing left to do after it.
     pass_month()
     await sleep(running_month)
   }
-
-  @is_running = false
 }
 
 pub fn start_over() {
@@ -103,6 +102,7 @@ fn move_to(take next: Game) {
   @before = @game.company
   @game = next
   @saved.set(@game)
+  if @game.is_over() { @is_running = false }
   animate()
 }
 

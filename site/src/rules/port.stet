@@ -84,7 +84,13 @@ pub fn Port.pass_month(edit self, date: Date) -> Outcome {
   Outcome { sold, takings, melted }
 }
 
-pub fn Port.forecast(take self, date: Date) -> Outcome { @pass_month(date) }
+pub fn Port.forecast(self, date: Date) -> Outcome {
+  var trial = copy self
+  trial.pass_month(date)
+}
 
 // What a month at that temperature would melt, if none were sold.
-pub fn Port.melt_at(take self, degrees: Int) -> Pounds { @stack.melt(degrees, @sawdust) }
+pub fn Port.melt_at(self, degrees: Int) -> Pounds {
+  var trial = copy @stack
+  trial.melt(degrees, @sawdust)
+}

@@ -107,13 +107,14 @@ pub fn Ship.pass_month(edit self, date: Date) -> Pounds {
 
 // How the planned voyage would end if it began now. It can't know next year's winter, and takes it
 // to be like this one.
-pub fn Ship.trial_voyage(take self, take store: Stack, date: Date) -> Landing {
-  @load_and_sail(edit store)
+pub fn Ship.trial_voyage(self, take store: Stack, date: Date) -> Landing {
+  var trial = copy self
+  trial.load_and_sail(edit store)
   for passed in 0..@plan.to.months_away {
-    _ = @pass_month(Date { ..date, month: (date.month + passed) % 12 })
+    _ = trial.pass_month(Date { ..date, month: (date.month + passed) % 12 })
   }
 
-  @landings.last() else panic("a voyage ends with a landing")
+  trial.landings.last() else panic("a voyage ends with a landing")
 }
 
 pub fn Ship.harbor(self) -> Town? {

@@ -28,6 +28,7 @@ pub view ChartCanvas() {
     aria-label="A chart of the towns and your ships"
     class.over-town={@is_over_town}
     on.pointermove={@is_over_town = town_under(event) is not none}
+    // allow(a11y): the tabs over the port do the same job from the keyboard.
     on.click={if town_under(event) is some(town) { session.visit(town) }}
   ></canvas>
 }
