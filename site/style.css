@@ -93,6 +93,7 @@ button.icy .cost { color: #7a4a00 }
 
 .berth { display: grid; gap: 6px; padding: 10px 14px }
 .berth + *  { border-top: 1px solid var(--rule) }
+.berth fieldset { min-width: 0; margin: 0; padding: 0; border: 0 }
 .berth select { width: auto; min-height: 30px; padding-block: 2px }
 .berth .controls { min-height: 30px }
 .berth .slider { min-width: 9rem }

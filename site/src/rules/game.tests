@@ -40,6 +40,23 @@ test "the news follows one cargo from samples to a broken habit" {
   expect after(voyage, 8).news == [:habit_broken(:boston), :habit_broken(:havana)]
 }
 
+test "there's no alarm about a habit while a ship is on its way to save it" {
+  var game = after(
+    [
+      :cut(20),
+      :set_plan(0, Plan { ..shuttle, to: :martinique, tons: 12, repeats: false }),
+      :sail(0),
+    ],
+    4,
+  )
+  var neglected = copy game
+  neglected.pass_month()
+  expect neglected.news.has(:habit_at_risk(:martinique))
+  game.carry_out(:sail(0))
+  game.pass_month()
+  expect not game.news.has(:habit_at_risk(:martinique))
+}
+
 test "the almanac warns of a mild winter in September" {
   expect Game(1).winters[3] == :mild
   expect not after([], each(20, 31, 36)).expects_mild_winter()

@@ -36,25 +36,34 @@ pub fn between(before: Company, after: Company, date: Date) -> List<News> {
     if has_come_home and not ship.plan.repeats { news.push(:awaits_orders(i)) }
   }
 
-  for i, port in after.ports { news.append(from_port(before.ports[i], port, date)) }
+  for i, port in after.ports {
+    is_awaiting_ship =
+      after.ships.any(ship => ship.leg == :outbound and ship.voyage.to == port.town)
+    if is_last_chance(port, date) and not is_awaiting_ship { news.push(:habit_at_risk(port.town)) }
+    news.append(from_port(before.ports[i], port))
+  }
+
   news
 }
 
-fn from_port(before: Port, after: Port, date: Date) -> List<News> {
+fn from_port(before: Port, after: Port) -> List<News> {
   (had_habit, has_habit) = (before.market.demand > 0, after.market.demand > 0)
   town = after.town
   var news = List<News>()
   if has_habit and not had_habit { news.push(:first_customers(town)) }
   if had_habit and not has_habit { news.push(:habit_broken(town)) }
-  if not has_habit or not after.stack.is_empty() { return news }
-
-  // A ship that sailed now would arrive just in time for the last month of summer.
-  is_last_chance = town.is_end_of_summer(date.month + town.months_away)
-  if is_last_chance and not after.market.had_ice_this_summer and town != :boston {
-    news.push(:habit_at_risk(town))
-  } else if not before.stack.is_empty() {
+  if has_habit and after.stack.is_empty() and not before.stack.is_empty() {
     news.push(:ran_out(town))
   }
 
   news
+}
+
+// Whether a ship would have to sail this month, to save the town from a summer without ice.
+fn is_last_chance(port: Port, date: Date) -> Bool {
+  is_unserved =
+    port.market.demand > 0 and port.stack.is_empty() and not port.market.had_ice_this_summer
+  is_unserved
+    and port.town != :boston
+    and port.town.is_end_of_summer(date.month + port.town.months_away)
 }

@@ -2,11 +2,17 @@
 import ../rules/advice { Advice, advice_for }
 import ../rules/news { News }
 import ../session
-import ../words { ship_name, tons }
+import ../words { dollars, ship_name, tons }
+import ./ending { kings_fortune }
 
 pub view Bulletin() {
   <div class="bulletin">
     <p class="news" role="status" tabindex="0">
+      if session.date.month == 0 {
+        <span>
+          "You have ten years to make {dollars(kings_fortune)}, by selling ice to hot towns that have never wanted it. "
+        </span>
+      }
       if session.game.news.is_empty() { <span>"No news this month."</span> }
       for i, item in session.game.news.sorted_by(item => not item.is_urgent()) key i {
         <span class.urgent={item.is_urgent()}>{headline(item)}</span>
@@ -40,7 +46,7 @@ fn counsel(advice: Advice) -> Text {
     :hold_reserves =>
       "A mild winter is coming. Keep ice back now, and it will be worth half as much again."
     :restack(town) =>
-      "The stack in {town.label} sprawls. Narrow its length and width, so fewer faces meet the air."
+      "The stack in {town.label} shows the air too many faces. Try another length and width."
     :add_sawdust(town) => "More sawdust would slow the melting in {town.label}."
     :build_shed(town) =>
       "Our ice lies on an open quay in {town.label}. A shed there could be packed with sawdust."

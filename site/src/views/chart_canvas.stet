@@ -20,15 +20,14 @@ pub view ChartCanvas() {
     draw_chart(pen, session.before, session.company, session.date, session.town, session.progress)
   }
 
+  // The port's tabs and the list of ships give the same facts and choices without a pointer.
   <canvas
     id="chart"
     width={chart_width * sharpness}
     height={chart_height * sharpness}
-    role="img"
-    aria-label="A chart of the towns and your ships"
+    role="presentation"
     class.over-town={@is_over_town}
     on.pointermove={@is_over_town = town_under(event) is not none}
-    // allow(a11y): the tabs over the port do the same job from the keyboard.
     on.click={if town_under(event) is some(town) { session.visit(town) }}
   ></canvas>
 }

@@ -13,6 +13,7 @@ test "the tenth December closes the books, and a new game can begin" {
   wait(2s)
   expect tab.texts(css(".ending h2")) == ["A seller of puddles"] and tab.is_disabled("Next month")
   expect tab.has_text(css(".ending p"), "customers in 0 towns. You cut 20 tons of winter")
+  expect ["Length", "Cargo", "Closed"].all(control => tab.is_disabled(control))
   tab.click("Play again")
   wait(2s)
   expect figures(tab) == ["January 1806", "$800", "0 tons"]

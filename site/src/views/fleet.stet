@@ -44,7 +44,7 @@ view Berth(index: Int, ship: Ship) {
 view PlanFields(ship: Ship, on.plan: Plan) {
   live plan = ship.plan
 
-  <div class="controls">
+  <fieldset class="controls" aria-label="Next voyage" disabled={session.game.is_over()}>
     <select
       aria-label="Destination"
       value={@plan.to}
@@ -82,7 +82,7 @@ view PlanFields(ship: Ship, on.plan: Plan) {
       />
       "Repeat"
     </label>
-  </div>
+  </fieldset>
 }
 
 table packing(sawdust: Sawdust) -> Str {

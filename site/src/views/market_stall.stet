@@ -49,6 +49,7 @@ pub view MarketStall(port: Port) {
         price = pricing.price(port.town, session.date)
         <button
           aria-pressed={port.market.pricing == pricing}
+          disabled={session.game.is_over()}
           data-tip={effect(pricing)}
           on.click={session.give(:set_pricing(port.town, pricing))}
         >

@@ -77,9 +77,13 @@ view Stacking(port: Port) {
       on.slide={restack(port.footprint.length, value)}
     />
     <p class="summer">
-      "At {port.town.hottest}°F it loses "
-      <b>{percent(@melted_in_summer, port.stack.pounds())}</b>
-      " a month"
+      if port.stack.is_empty() {
+        "Ice is stacked within the chalk"
+      } else {
+        "At {port.town.hottest}°F it loses "
+        <b>{percent(@melted_in_summer, port.stack.pounds())}</b>
+        " a month"
+      }
     </p>
   </div>
 }
@@ -93,6 +97,7 @@ view SideSlider(label: Str, side: Side, most: Side, on.slide: Side) {
       min="1"
       max={most}
       value={side}
+      disabled={session.game.is_over()}
       on.input={on.slide(value)}
     />
   </label>
