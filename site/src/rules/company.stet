@@ -2,7 +2,7 @@
 import json { Json }
 import ./calendar { Date }
 import ./melting { Pounds }
-import ./orders { Order, harvest }
+import ./orders { Order, harvest, max_ships }
 import ./port { Dollars, Port }
 import ./ship { Ship }
 import ./town { Town }
@@ -20,16 +20,19 @@ pub type Company {
   pub readonly melted: Pounds = 0,
 }
   // Pounds cut equal pounds sold, melted and remaining.
-  claim @cut
-    == @ports.sum(port => port.market.bought)
-      + @melted
-      + @ports.sum(port => port.stack.weight())
-      + @ships.sum(ship => ship.hold.weight())
-  claim @ports.size == Town.all.size
+  claim @cut == @ports.sum(port => port.market.bought) + @melted + ice_held(@ports, @ships)
+  claim @ports.size == Town.all.size and @ships.size <= max_ships
+  claim every i, port in @ports { Int(port.town) == i }
 
 pub Company is Json
 
+pub spec fn ice_held(ports: [Port], ships: [Ship]) -> Int {
+  ports.sum(port => port.stack.weight()) + ships.sum(ship => ship.hold.weight())
+}
+
 pub fn Company.new() -> Company {
+  claim every port in result.ports { port.town == :boston or port.market.demand == 0 }
+
   Company { ports: Town.all.map(town => Port(town)), ships: [Ship(:sloop)], cash: starting_cash }
 }
 
@@ -83,6 +86,9 @@ fn Company.cut_ice(edit self, crews: Int, date: Date) {
 
 pub fn Company.pass_month(edit self, date: Date) {
   claim @cut == old @cut
+
+  // However the ships move it about, time never adds to the company's ice.
+  claim ice_held(@ports, @ships) <= ice_held(old @ports, old @ships)
 
   // A town's demand rises only in a month when that town has bought ice.
   claim every i, before in old @ports { is_earned(before, @ports[i]) }

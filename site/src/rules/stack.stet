@@ -61,6 +61,7 @@ pub fn Stack.melt(edit self, degrees: Int, sawdust: Sawdust) -> Pounds {
     @piles[square] == max(0, pile - (old self).faces_at(square) * loss_per_face(degrees, sawdust))
   }
 
+  // A stack never grows in storage, however cold it gets.
   claim every square, pile in old @piles { @piles[square] <= pile }
   claim @weight() == old @weight() - result and @room == old @room
 
