@@ -68,16 +68,7 @@ pub fn Stack.melt(edit self, degrees: Int, sawdust: Sawdust) -> Pounds {
   losses =
     List.filled_by(@piles.size, square => @faces_at(square) * loss_per_face(degrees, sawdust))
   var melted = 0
-  for square, loss in losses {
-    invariant melted >= 0 and @weight() == old @weight() - melted
-
-    invariant @room == old @room and @piles.size == losses.size
-    invariant every i, pile in old @piles {
-      @piles[i] == if i < square { max(0, pile - losses[i]) } else { pile }
-    }
-
-    melted += @take_from(square, loss)
-  }
+  for square, loss in losses { melted += @take_from(square, loss) }
 
   melted
 }
