@@ -16,6 +16,7 @@ pub live date = @game.date()
 
 // The town whose port is on show.
 pub var town = Town.boston
+pub live forecast = @game.forecast(@town)
 
 // The pictures move from this company to the present one, as the progress runs from 0 to 1.
 pub var before = @game.company

@@ -4,6 +4,8 @@ import ./calendar { Date, Month, Winter, draw_winters, last_month, years }
 import ./company { Company, has_same_custom, is_earned }
 import ./news { News }
 import ./orders { Order, crew_wages }
+import ./port { Outcome }
+import ./town { Town }
 
 // The books at the close of a month. All but `remaining` and `demands` are totals since the start.
 pub data Entry {
@@ -67,6 +69,13 @@ pub fn Game.pass_month(edit self) {
   } else {
     @news = []
   }
+}
+
+// What this month will do in a port, once any ships with standing orders have loaded.
+pub fn Game.forecast(self, town: Town) -> Outcome {
+  var trial = copy self
+  _ = trial.repeat_voyages()
+  trial.company.port(town).forecast(@date())
 }
 
 // Standing orders are followed as the month ends, so that there's time to cut ice or change them.

@@ -32,6 +32,13 @@ test "a standing order sails whenever there's a whole cargo and the money for it
   expect after([:buy_ship(:sloop), :cut(16), :set_plan(0, shuttle)], 1).news == [:unpaid(0)]
 }
 
+test "a forecast leaves out the ice that a standing order is about to ship" {
+  var game = after([:cut(3)], 2)
+  expect game.forecast(:boston).melted > 0
+  game.carry_out(:set_plan(0, shuttle))
+  expect game.forecast(:boston).melted == 0
+}
+
 test "the news follows one cargo from samples to a broken habit" {
   voyage: List<Order> = [:cut(3), :sail(0)]
   expect after(voyage, 1).news is [:landed(0, _)]

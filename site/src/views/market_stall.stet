@@ -14,7 +14,7 @@ table effect(pricing: Pricing) -> Str {
 }
 
 fn outlook(port: Port, date: Date) -> Text {
-  outcome = port.forecast(date)
+  outcome = session.forecast
   if outcome.sold > 0 {
     return "This month, {tons(outcome.sold)} will sell for {dollars(outcome.takings)}."
   }

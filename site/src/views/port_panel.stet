@@ -33,7 +33,7 @@ pub view PortPanel() {
 }
 
 view Store(port: Port) {
-  live melted = port.forecast(session.date).melted
+  live melted = session.forecast.melted
 
   <section class="store" aria-label="The store">
     <dl class="figures">
