@@ -2,8 +2,10 @@ import json
 import test_tabs { BrowserTab, TestColor, css, open_blank_tab }
 import ./pictures/pen { Point, sharpness }
 import ./rules/game { Game }
+import ./rules/ship { Destination, Plan }
 
 pub const white = TestColor { r: 0xf4, g: 0xfc, b: 0xff, a: 255 }
+pub const blue = TestColor { r: 0x3f, g: 0x8f, b: 0xc8, a: 255 }
 pub const amber = TestColor { r: 0xf0, g: 0xb8, b: 0x60, a: 255 }
 
 pub fn open_saved(text: Str) -> BrowserTab {
@@ -15,6 +17,15 @@ pub fn open_saved(text: Str) -> BrowserTab {
 }
 
 pub fn open_game(game: Game) -> BrowserTab { open_saved(json.encode(game)) }
+
+// The company's only 60 tons sailed in January, with no sawdust.
+pub fn open_bare_voyage(to: Destination, months: Int) -> BrowserTab {
+  var game = Game(1)
+  game.carry_out(:cut(3))
+  game.carry_out(:set_plan(0, Plan { to, tons: 60, sawdust: :bare, repeats: true }))
+  for _ in 0..months { game.pass_month() }
+  open_game(game)
+}
 
 // The month, the cash and the ice.
 pub fn figures(tab: BrowserTab) -> List<Text> { tab.texts(css(".masthead dd")) }

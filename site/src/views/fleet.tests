@@ -1,5 +1,6 @@
 import test_tabs { BrowserTab, css, open_tab, wait }
-import ../helpers { color_at, white }
+import ../helpers { blue, color_at, open_bare_voyage, white }
+import ../pictures/geography { along_lane }
 
 with test_tabs
 
@@ -55,4 +56,12 @@ test "a cargo shows white on the chart, and leaves with its ship" {
   tab.click("Next month")
   wait(2s)
   expect color_at(tab, "#chart", (251.0, 47.0)) != white
+}
+
+test "a cargo on the chart sinks as it melts" {
+  // It was loaded 11 units high, and three fifths of it is left.
+  tab = open_bare_voyage(:calcutta, 3)
+  (x, deck) = along_lane(:calcutta, 0.6)
+  expect color_at(tab, "#chart", (x, deck - 9.5)) == blue
+  expect color_at(tab, "#chart", (x, deck - 5.5)) == white
 }

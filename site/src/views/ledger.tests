@@ -1,5 +1,5 @@
 import test_tabs { css, open_tab }
-import ../helpers { amber, color_at, open_game, white }
+import ../helpers { amber, blue, color_at, open_bare_voyage, open_game, white }
 import ../rules/merchant { played }
 
 with test_tabs
@@ -33,4 +33,13 @@ test "the chronicle shows cargoes and demand in their own towns' lanes" {
 test "the chronicle doesn't give away a mild winter before it comes" {
   expect color_at(open_game(played(35)), "#chronicle", (500.0, 30.0)).r < 50
   expect color_at(open_game(played(36)), "#chronicle", (500.0, 30.0)).r > 50
+}
+
+test "a cargo that lost half its ice is half blue, and the ice in hand falls with it" {
+  // Its 74 faces lose 140 pounds each in January, and 700 in February.
+  tab = open_bare_voyage(:martinique, 2)
+  expect color_at(tab, "#chronicle", (126.0, 250.0)) == blue
+  expect color_at(tab, "#chronicle", (126.0, 255.0)) == white
+  expect color_at(tab, "#chronicle", (121.0, 68.0)) != white
+  expect color_at(tab, "#chronicle", (121.0, 76.0)) == white
 }
