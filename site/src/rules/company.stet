@@ -68,7 +68,7 @@ pub fn Company.carry_out(edit self, order: Order, date: Date) {
     :buy_ship(rig) => @ships.push(Ship(rig))
     :set_plan(ship, plan) => @ships[ship].plan = plan
     :sail(ship) => @ships[ship].load_and_sail(edit @ports[Int(Town.boston)].stack)
-    :recall(ship) => @ships[ship].leg = :homebound
+    :recall(ship) => @ships[ship].turn_for_home()
   }
 }
 
@@ -118,5 +118,5 @@ fn Company.unload(edit self, index: Int) {
   town = ship.harbor() else return
   edit port = @ports[Int(town)]
   ship.hold.move_to(edit port.stack, ship.hold.pounds(), port.footprint)
-  if ship.leg == :anchored and ship.hold.is_empty() { ship.leg = :homebound }
+  if ship.leg == :anchored and ship.hold.is_empty() { ship.turn_for_home() }
 }

@@ -74,6 +74,9 @@ pub fn Port.pass_month(edit self, date: Date) -> Outcome {
   claim @market.bought == old @market.bought + result.sold and @town == old @town
   claim if @market.demand > old @market.demand { result.sold > 0 }
 
+  // What isn't sold melts in this town's air on this date, under this store's sawdust.
+  claim @stack.is_left_of(unsold(old @stack, result.sold), @town.degrees(date), old @sawdust)
+
   sold = @stack.take_out(@market.wanted(@town, date))
   takings = sold * @market.pricing.price(@town, date) / block_pounds
   @market.trade(@town, date, sold)
@@ -82,6 +85,11 @@ pub fn Port.pass_month(edit self, date: Date) -> Outcome {
   // Wet sawdust rots, at a layer a year.
   if date.month % 12 == 11 { @sawdust = @sawdust.thinner() }
   Outcome { sold, takings, melted }
+}
+
+fn unsold(take stack: Stack, sold: Pounds) -> Stack {
+  _ = stack.take_out(sold)
+  stack
 }
 
 pub fn Port.forecast(self, date: Date) -> Outcome {

@@ -32,3 +32,13 @@ test "a larger building keeps the ice" {
   port.enlarge()
   expect (port.stack.pounds(), port.stack.space()) == (120_000, 168_000)
 }
+
+test "a reserve in Boston melts in January only if the winter is mild" {
+  var port = Port(:boston)
+  _ = port.stack.stow(125 * block_pounds, Footprint { length: 5, width: 5 })
+
+  // At 35 degrees, each of a bare cube's 125 faces loses 60 pounds.
+  expect port.forecast(Date { month: 0, winter: :mild }).melted == 125 * 60
+  expect port.forecast(Date { month: 0, winter: :fair }).melted == 0
+  expect port.forecast(Date { month: 0, winter: :hard }).melted == 0
+}

@@ -31,17 +31,25 @@ pub data Landing { town: Town, month: Int, loaded: Pounds, landed: Pounds }
 
 pub Landing is Json
 
-pub data Ship {
-  rig: Rig,
-  hold: Stack,
-  plan: Plan,
+pub type Ship {
+  pub readonly rig: Rig,
+  pub hold: Stack,
+  pub plan: Plan,
   // The plan that it last sailed under, which new orders don't change.
-  voyage: Plan,
-  loaded: Pounds = 0,
-  leg: Leg = :docked,
-  months_from_home: Int = 0,
-  landings: List<Landing> = [],
+  pub readonly voyage: Plan,
+  pub readonly loaded: Pounds = 0,
+  pub readonly leg: Leg = :docked,
+  pub readonly months_from_home: Int = 0,
+  pub readonly landings: List<Landing> = [],
 }
+  // A ship is never beyond either end of its voyage, so it can't sail past its port.
+  claim match @leg {
+    :docked => @months_from_home == 0
+    :outbound => 0 <= @months_from_home < @voyage.to.months_away
+    :anchored => @months_from_home == @voyage.to.months_away
+    :homebound => 0 < @months_from_home <= @voyage.to.months_away
+  }
+  claim every method except [load_and_sail] { @voyage == old @voyage }
 
 pub Ship is Json
 
@@ -61,6 +69,7 @@ pub fn Ship.fare(self) -> Int {
 pub fn Ship.pounds_to_load(self) -> Pounds { max(0, @plan.tons * block_pounds - @hold.pounds()) }
 
 pub fn Ship.load_and_sail(edit self, edit store: Stack) {
+  require @leg == :docked
   claim @hold.weight() + store.weight() == old @hold.weight() + old store.weight()
 
   store.move_to(edit @hold, @pounds_to_load(), @rig.room.whole_floor())
@@ -70,8 +79,27 @@ pub fn Ship.load_and_sail(edit self, edit store: Stack) {
   @leg = :outbound
 }
 
+pub fn Ship.turn_for_home(edit self) {
+  require @leg == :anchored
+
+  @leg = :homebound
+}
+
 // At sea, the air is between Boston's and the far port's, by how far the ship is in mid-month.
-fn Ship.degrees(self, date: Date) -> Int {
+pub fn Ship.degrees(self, date: Date) -> Int {
+  spec boston = Town.boston.degrees(date)
+  spec port = @voyage.to.degrees(date)
+  spec halves = 2 * @voyage.to.months_away
+  claim result == match @leg {
+    :docked => boston
+    :outbound => boston + (port - boston) * (2 * @months_from_home + 1) / halves
+    :anchored => port
+    :homebound => boston + (port - boston) * (2 * @months_from_home - 1) / halves
+  }
+
+  // The sea is never colder than both ends of the voyage, or hotter than both.
+  claim min(boston, port) <= result <= max(boston, port)
+
   (home, away) = (Town.boston.degrees(date), @voyage.to.degrees(date))
   half_months = 2 * @months_from_home + @leg.heading()
   home + (away - home) * half_months / (2 * @voyage.to.months_away)
@@ -88,6 +116,9 @@ fn Leg.heading(self) -> Int {
 // Returns the pounds that melted.
 pub fn Ship.pass_month(edit self, date: Date) -> Pounds {
   claim @hold.weight() == old @hold.weight() - result
+
+  // Wherever the ship is, its hold melts, in the sawdust that was paid for when it sailed.
+  claim @hold.is_left_of(old @hold, (old self).degrees(date), old @voyage.sawdust)
 
   melted = @hold.melt(@degrees(date), @voyage.sawdust)
   @months_from_home += @leg.heading()

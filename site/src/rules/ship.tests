@@ -29,3 +29,22 @@ test "new orders don't turn a ship that's at sea" {
 
   expect ship.harbor() == :rio
 }
+
+test "new orders change neither the air nor the sawdust of a cargo that's at sea" {
+  var ship = sloop_bound_for(:havana, 100)
+  ship.plan = Plan { ..ship.plan, to: :rio, sawdust: :buried }
+  expect ship.pass_month(Date { month: 0, winter: :fair }) == 74 * 15 * 8
+}
+
+test "a hold melts on the way out, at anchor, on the way home and in Boston" {
+  // In a mild January, Boston is 3 degrees above freezing, Havana 36, and the sea between them 19.
+  date = Date { month: 0, winter: :mild }
+  var ship = sloop_bound_for(:havana, 100)
+  expect ship.leg == :outbound and ship.pass_month(date) == 74 * 19 * 8
+  expect ship.leg == :anchored and ship.pass_month(date) == 74 * 36 * 8
+  ship.turn_for_home()
+  expect ship.leg == :homebound and ship.pass_month(date) == 74 * 19 * 8
+
+  // By now each pile round the edge has lost a block, which leaves 66 faces.
+  expect ship.leg == :docked and ship.pass_month(date) == 66 * 3 * 8
+}

@@ -55,11 +55,16 @@ pub fn Stack.exposed_faces(self) -> Int {
   List.filled_by(@piles.size, square => @faces_at(square)).sum()
 }
 
+// Whether this is just what a month in that air and that sawdust leaves of the earlier stack.
+pub spec fn Stack.is_left_of(self, earlier: Stack, degrees: Int, sawdust: Sawdust) -> Bool {
+  @piles.size == earlier.piles.size and every square, pile in earlier.piles {
+    @piles[square] == max(0, pile - earlier.faces_at(square) * loss_per_face(degrees, sawdust))
+  }
+}
+
 // Lets a month pass, and returns the pounds that melted.
 pub fn Stack.melt(edit self, degrees: Int, sawdust: Sawdust) -> Pounds {
-  claim every square, pile in old @piles {
-    @piles[square] == max(0, pile - (old self).faces_at(square) * loss_per_face(degrees, sawdust))
-  }
+  claim @is_left_of(old self, degrees, sawdust)
 
   // A stack never grows in storage, however cold it gets.
   claim every square, pile in old @piles { @piles[square] <= pile }
