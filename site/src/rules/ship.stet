@@ -72,6 +72,11 @@ pub fn Ship.load_and_sail(edit self, edit store: Stack) {
   require @leg == :docked
   claim @hold.weight() + store.weight() == old @hold.weight() + old store.weight()
 
+  // The hold is topped up to the plan, as far as there's ice and room. What's aboard stays aboard.
+  spec within_reach = old @hold.weight() + min(old store.weight(), old @hold.space())
+  claim @hold.weight() == max(old @hold.weight(), min(@plan.tons * block_pounds, within_reach))
+  claim @loaded == @hold.weight() and @voyage == old @plan and @leg == :outbound
+
   store.move_to(edit @hold, @pounds_to_load(), @rig.room.whole_floor())
   @loaded = @hold.pounds()
   @hold.restack(@rig.room.snug_footprint(@loaded.ceil_div(block_pounds)))

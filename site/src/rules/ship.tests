@@ -48,3 +48,11 @@ test "a hold melts on the way out, at anchor, on the way home and in Boston" {
   // By now each pile round the edge has lost a block, which leaves 66 faces.
   expect ship.leg == :docked and ship.pass_month(date) == 66 * 3 * 8
 }
+
+test "ice that's still aboard counts toward the next cargo" {
+  var ship = Ship(:sloop)
+  _ = ship.hold.stow(25 * block_pounds, ship.rig.room.whole_floor())
+  expect ship.pounds_to_load() == 35 * block_pounds
+  ship.plan.tons = 10
+  expect ship.pounds_to_load() == 0
+}

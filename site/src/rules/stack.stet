@@ -161,6 +161,7 @@ pub fn Stack.restack(edit self, footprint: Footprint) {
 // Moves up to that much ice to another stack, as far as it's there and fits.
 pub fn Stack.move_to(edit self, edit other: Stack, pounds: Pounds, footprint: Footprint) {
   claim @weight() + other.weight() == old @weight() + old other.weight()
+  claim other.weight() == old other.weight() + min(min(pounds, old @weight()), old other.space())
 
   _ = @take_out(other.stow(min(pounds, @pounds()), footprint))
 }
