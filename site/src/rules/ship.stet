@@ -60,9 +60,10 @@ pub fn Ship.new(rig: Rig) -> Ship {
   Ship { rig, hold: Stack(rig.room), plan, voyage: plan }
 }
 
-// The wages there and back, and the sawdust.
+// The wages there and back, and sawdust for the plan's cargo, or for what's aboard if that's more.
 pub fn Ship.fare(self) -> Int {
-  2 * @plan.to.months_away * @rig.wages + @plan.sawdust.layers * @plan.tons.ceil_div(6)
+  tons = max(@plan.tons, @hold.pounds().ceil_div(block_pounds))
+  2 * @plan.to.months_away * @rig.wages + @plan.sawdust.layers * tons.ceil_div(6)
 }
 
 // The ice that the plan needs, beyond any that's still aboard.
@@ -76,6 +77,10 @@ pub fn Ship.load_and_sail(edit self, edit store: Stack) {
   spec within_reach = old @hold.weight() + min(old store.weight(), old @hold.space())
   claim @hold.weight() == max(old @hold.weight(), min(@plan.tons * block_pounds, within_reach))
   claim @loaded == @hold.weight() and @voyage == old @plan and @leg == :outbound
+
+  // No ice sails in sawdust that wasn't paid for. A dollar buys a layer for six tons.
+  spec wages = 2 * old @plan.to.months_away * old @rig.wages
+  claim (old @fare() - wages) * 6 * block_pounds >= @voyage.sawdust.layers * @loaded
 
   store.move_to(edit @hold, @pounds_to_load(), @rig.room.whole_floor())
   @loaded = @hold.pounds()
