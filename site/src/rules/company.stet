@@ -47,14 +47,16 @@ pub fn Company.remaining(self) -> Int {
 }
 
 pub fn Company.carry_out(edit self, order: Order, date: Date) {
+  claim fails == (order.refusal(old self, date) is not none)
   claim if fails { identical(self, old self) } else { @cash == old @cash - order.cost(old self) }
 
   // Ice comes only from the pond, in winter, and no order melts any.
   claim @cut == old @cut or (order is :cut(_) and date.is_cutting_season())
   claim @melted == old @melted
 
-  // No order sells ice or raises demand.
+  // No order sells ice, raises demand or saves a town's summer.
   claim every i, before in old @ports { has_same_custom(before, @ports[i]) }
+  claim every i, before in old @ships { is_untouched_if_away(before, @ships[i]) }
 
   if order.refusal(self, date) is some(refusal) { fail refusal }
   @cash -= order.cost(self)
@@ -72,8 +74,16 @@ pub fn Company.carry_out(edit self, order: Order, date: Date) {
   }
 }
 
+// Nothing about the market has changed but the price that's asked.
 pub spec fn has_same_custom(before: Port, after: Port) -> Bool {
-  after.market.demand == before.market.demand and after.market.bought == before.market.bought
+  after.market.demand == before.market.demand
+    and after.market.bought == before.market.bought
+    and after.market.had_ice_this_summer == before.market.had_ice_this_summer
+}
+
+// A ship that has sailed still has the same cargo, in the same sawdust, for the same port.
+pub spec fn is_untouched_if_away(before: Ship, after: Ship) -> Bool {
+  before.leg == :docked or (after.hold == before.hold and after.voyage == before.voyage)
 }
 
 fn Company.cut_ice(edit self, crews: Int, date: Date) {
@@ -92,6 +102,10 @@ pub fn Company.pass_month(edit self, date: Date) {
 
   // A town's demand rises only in a month when that town has bought ice.
   claim every i, before in old @ports { is_earned(before, @ports[i]) }
+  claim every i, before in old @ports { has_traded_once(before, @ports[i], date) }
+  claim every i, before in old @ports {
+    @ports[i].market.follows_the_summer_rule(before.market, before.town, date.month)
+  }
 
   @crews_out = 0
   for i in 0..@ports.size {
@@ -106,6 +120,10 @@ pub fn Company.pass_month(edit self, date: Date) {
     @melted += melted
     @unload(i)
   }
+}
+
+pub spec fn has_traded_once(before: Port, after: Port, date: Date) -> Bool {
+  after.market == before.after_month(date).market
 }
 
 pub spec fn is_earned(before: Port, after: Port) -> Bool {

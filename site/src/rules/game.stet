@@ -1,7 +1,9 @@
 // Ten years of trade: a company, the winters that it will meet, and its books so far.
 import json { Json }
 import ./calendar { Date, Month, Winter, draw_winters, last_month, years }
-import ./company { Company, has_same_custom, is_earned }
+import ./company {
+  Company, has_same_custom, has_traded_once, ice_held, is_earned, is_untouched_if_away,
+}
 import ./news { News }
 import ./orders { Order, crew_wages }
 import ./port { Outcome }
@@ -37,11 +39,31 @@ pub fn Game.new(seed: Int) -> Game {
 pub fn Game.month(self) -> Month { @books.size }
 
 pub fn Game.date(self) -> Date {
+  claim result.month == @books.size
+  claim if result.month < 120 { result.winter == @winters[result.month / 12] }
+
   Date { month: @month(), winter: @winters.get(@month() / 12) else :fair }
 }
 
+pub spec fn Game.ice(self) -> Int { ice_held(@company.ports, @company.ships) }
+
 // With no ice to sell and too little to pay a crew, the company can never earn again.
-pub fn Game.is_ruined(self) -> Bool { @company.cash < crew_wages and @company.remaining() == 0 }
+pub fn Game.is_ruined(self) -> Bool {
+  claim result == (@company.cash < 25 and @ice() == 0)
+
+  // Nobody loses the game with a pound of ice anywhere, or with the price of a crew.
+  claim if result {
+    every port in @company.ports { port.stack.weight() == 0 }
+  }
+
+  claim if result {
+    every ship in @company.ships { ship.hold.weight() == 0 }
+  }
+
+  claim if result { Order.cut(1).cost(@company) > @company.cash }
+
+  @company.cash < crew_wages and @company.remaining() == 0
+}
 
 pub fn Game.is_over(self) -> Bool { @month() == last_month or @is_ruined() }
 
@@ -50,19 +72,60 @@ pub fn Game.refusal(self, order: Order) -> orders.Refusal? {
 }
 
 pub fn Game.carry_out(edit self, order: Order) {
+  // An order fails just when its button is disabled, and otherwise costs what the button says.
+  claim fails == ((old self).refusal(order) is not none)
+  claim if fails {
+    identical(self, old self)
+  } else {
+    @company.cash == old @company.cash - order.cost(old @company)
+  }
+
+  // Only an order to cut, in January or February, changes how much ice there is.
+  claim @ice() == (old self).ice() or (order is :cut(_) and @month() % 12 <= 1)
+  claim @ice() - (old self).ice() == @company.cut - old @company.cut
+
+  // No order reaches a town's habit, a ship that's away, the calendar or the weather.
   claim every i, before in old @company.ports { has_same_custom(before, @company.ports[i]) }
+  claim every i, before in old @company.ships { is_untouched_if_away(before, @company.ships[i]) }
+  claim @books == old @books and @winters == old @winters
 
   if @is_over() { fail orders.Refusal.game_is_over }
   @company.carry_out(order, @date())
 }
 
 pub fn Game.pass_month(edit self) {
+  claim if (old self).is_over() {
+    identical(self, old self)
+  } else {
+    @month() == (old self).month() + 1 and @winters == old @winters
+  }
+
+  // A month adds no ice, even when ships on Repeat sail in it.
+  claim @company.cut == old @company.cut and @ice() <= (old self).ice()
   claim every i, before in old @company.ports { is_earned(before, @company.ports[i]) }
+
+  // Once those ships have loaded, every town trades exactly once, in this month of this year.
+  spec loaded = (old self).after_loading()
+  spec today = (old self).date()
+  claim if not (old self).is_over() {
+    every i, before in loaded.ports { has_traded_once(before, @company.ports[i], today) }
+  }
+
+  claim if not (old self).is_over() {
+    every i, before in old @company.ports {
+      @company.ports[i].market.follows_the_summer_rule(before.market, before.town, today.month)
+    }
+  }
 
   if @is_over() { return }
   before = copy @company
   delays = @repeat_voyages()
+  prove every i, port in before.ports { @company.ports[i].town == port.town }
   @company.pass_month(@date())
+  prove every i, port in before.ports {
+    @company.ports[i].market.follows_the_summer_rule(port.market, port.town, today.month)
+  }
+
   @books.push(@entry())
   if @month() < last_month {
     @news = @weather_news() + delays + news.between(before, @company, @date())
@@ -72,15 +135,22 @@ pub fn Game.pass_month(edit self) {
 }
 
 // What this month will do in a port, once any ships with standing orders have loaded.
-pub fn Game.forecast(self, town: Town) -> Outcome {
+pub fn Game.forecast(self, town: Town) -> Outcome { @after_loading().port(town).forecast(@date()) }
+
+// The company once its ships on Repeat have sailed, which is how the month's weather finds it.
+fn Game.after_loading(self) -> Company {
+  claim every i, before in @company.ports { has_same_custom(before, result.ports[i]) }
+
   var trial = copy self
   _ = trial.repeat_voyages()
-  trial.company.port(town).forecast(@date())
+  trial.company
 }
 
 // Standing orders are followed as the month ends, so that there's time to cut ice or change them.
 // Such a ship waits for its whole cargo.
 fn Game.repeat_voyages(edit self) -> List<News> {
+  claim every i, before in old @company.ports { has_same_custom(before, @company.ports[i]) }
+
   var delays = List<News>()
   for i in 0..@company.ships.size {
     ship = @company.ships[i]

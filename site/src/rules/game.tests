@@ -1,5 +1,5 @@
 import ./merchant { played }
-import ./ship { Plan }
+import ./ship { Plan, Tons }
 
 const shuttle = Plan { to: :havana, tons: 60, sawdust: :packed, repeats: true }
 
@@ -24,6 +24,26 @@ test "the game ends after ten years, and takes no more orders" {
 test "a company with no money is ruined only if it has no ice either" {
   expect after([:buy_ship(:sloop), :buy_ship(:sloop)], 0).is_ruined()
   expect not after([:buy_ship(:sloop), :cut(16)], 0).is_ruined()
+}
+
+test "a company isn't ruined while its only ice is at sea" {
+  plan = Plan { to: :calcutta, tons: 60, sawdust: :buried }
+  game = after(
+    [:buy_ship(:sloop), :cut(3), :add_sawdust(:boston), :set_plan(0, plan), :sail(0)],
+    each(0, 1),
+  )
+  expect game.company.cash == 18 and game.company.ports.all(port => port.stack.is_empty())
+  expect not game.is_over()
+}
+
+test "a company with no ice goes on with one crew's wages, but not with a dollar less" {
+  // Its one cargo melts away unsold. Dusting 42 tons costs $7, and dusting 48 costs $8.
+  (tons, cash, is_ruined) = each((Tons(42), 25, false), (Tons(48), 24, true))
+  var orders: List<Order> = [:cut(1), :build(:havana), :build(:rio), :add_sawdust(:havana)]
+  for _ in 0..3 { orders.push(:add_sawdust(:boston)) }
+  orders += [:set_plan(0, Plan { to: :calcutta, tons, sawdust: :dusted }), :sail(0)]
+  game = after(orders + [:set_pricing(:calcutta, :closed)], 6)
+  expect (game.company.cash, game.company.remaining(), game.is_ruined()) == (cash, 0, is_ruined)
 }
 
 test "a standing order sails whenever there's a whole cargo and the money for it" {

@@ -1,6 +1,6 @@
 // A town's habit of buying ice: how it's taught, fed and broken.
 import json { Json }
-import ./calendar { Date, last_month }
+import ./calendar { Date, Month, last_month }
 import ./melting { Pounds }
 import ./stack { block_pounds }
 import ./town { Town }
@@ -52,6 +52,7 @@ pub fn Market.wanted(self, town: Town, date: Date) -> Pounds {
 
 // Lets a month pass in which that much ice reached the town's customers.
 pub fn Market.trade(edit self, town: Town, date: Date, sold: Pounds) {
+  claim @follows_the_summer_rule(old self, town, date.month)
   claim @bought == old @bought + sold
   claim if @demand > old @demand { sold > 0 }
   claim if town.is_end_of_summer(date.month) and sold == 0 and not old @had_ice_this_summer {
@@ -66,6 +67,29 @@ pub fn Market.trade(edit self, town: Town, date: Date, sold: Pounds) {
 
   @had_ice_this_summer = town.is_summer(date.month) and (@had_ice_this_summer or sold > 0)
   if town.is_end_of_summer(date.month) and not @had_ice_this_summer { @demand = 0 }
+}
+
+// A market remembers whether it has bought ice since this summer began. If it hasn't by the
+// summer's end, its habit is broken, and nothing else breaks one.
+pub spec fn Market.follows_the_summer_rule(
+  self,
+  earlier: Market,
+  town: Town,
+  month: Month,
+) -> Bool {
+  was_served = earlier.had_ice_this_summer or @bought > earlier.bought
+  @bought >= earlier.bought
+    and @had_ice_this_summer == (town.is_summer(month) and was_served)
+    and if town.is_end_of_summer(month) and not was_served {
+      @demand == 0
+    } else {
+      @demand > 0 or earlier.demand == 0
+    }
+}
+
+pub fn Market.after_trade(take self, town: Town, date: Date, sold: Pounds) -> Market {
+  @trade(town, date, sold)
+  self
 }
 
 // Whatever was sold in the spring, three summer months without ice leave no demand at all.

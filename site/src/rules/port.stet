@@ -74,6 +74,11 @@ pub fn Port.pass_month(edit self, date: Date) -> Outcome {
   claim @market.bought == old @market.bought + result.sold and @town == old @town
   claim if @market.demand > old @market.demand { result.sold > 0 }
 
+  // The town buys all that it wants or all that's here, and its market trades once, on just that.
+  claim result.sold == min(old @market.wanted(@town, date), old @stack.weight())
+  claim @market == (old @market).after_trade(@town, date, result.sold)
+  claim @market.follows_the_summer_rule(old @market, @town, date.month)
+
   // What isn't sold melts in this town's air on this date, under this store's sawdust.
   claim @stack.is_left_of(unsold(old @stack, result.sold), @town.degrees(date), old @sawdust)
 
@@ -90,6 +95,11 @@ pub fn Port.pass_month(edit self, date: Date) -> Outcome {
 fn unsold(take stack: Stack, sold: Pounds) -> Stack {
   _ = stack.take_out(sold)
   stack
+}
+
+pub fn Port.after_month(take self, date: Date) -> Port {
+  _ = @pass_month(date)
+  self
 }
 
 pub fn Port.forecast(self, date: Date) -> Outcome {

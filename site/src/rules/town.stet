@@ -1,6 +1,6 @@
 // The towns, their climates, and what ice is worth in them.
 import json { Json }
-import ./calendar { Date, Winter }
+import ./calendar { Date, Month, Winter }
 
 // A town's appetite is the most tons a month that it can be taught to want. Its worth is the fair
 // price of a ton, in dollars, when the air is at 90 degrees.
@@ -31,6 +31,13 @@ fn Town.season(self, month: Int) -> Int {
 pub fn Town.is_summer(self, month: Int) -> Bool { 5 <= @season(month) <= 7 }
 
 pub fn Town.is_end_of_summer(self, month: Int) -> Bool { @season(month) == 7 }
+
+// Summer is June to August, and in Rio it's December to February.
+pub proof fn summer_is_three_months(town: Town, month: Month) {
+  claim town.is_summer(month)
+    == if town == :rio { month % 12 is 11 | 0 | 1 } else { month % 12 is 5 | 6 | 7 }
+  claim town.is_end_of_summer(month) == (month % 12 == if town == :rio { 1 } else { 7 })
+}
 
 pub fn Town.degrees(self, date: Date) -> Int {
   usual = @coldest + (@hottest - @coldest) * warmth[@season(date.month)] / 100
