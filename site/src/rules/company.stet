@@ -56,7 +56,10 @@ pub fn Company.carry_out(edit self, order: Order, date: Date) {
 
   // No order sells ice, raises demand or saves a town's summer.
   claim every i, before in old @ports { has_same_custom(before, @ports[i]) }
+
+  // No order reaches a cargo that has sailed, or gets ice to a far town without a voyage.
   claim every i, before in old @ships { is_untouched_if_away(before, @ships[i]) }
+  claim every i, before in old @ports { has_same_ice_if_abroad(before, @ports[i]) }
 
   if order.refusal(self, date) is some(refusal) { fail refusal }
   @cash -= order.cost(self)
@@ -81,9 +84,15 @@ pub spec fn has_same_custom(before: Port, after: Port) -> Bool {
     and after.market.had_ice_this_summer == before.market.had_ice_this_summer
 }
 
-// A ship that has sailed still has the same cargo, in the same sawdust, for the same port.
+// A ship that has sailed is still away, with the same cargo, in the same sawdust, for the same
+// port.
 pub spec fn is_untouched_if_away(before: Ship, after: Ship) -> Bool {
-  before.leg == :docked or (after.hold == before.hold and after.voyage == before.voyage)
+  before.leg == :docked
+    or (after.leg != :docked and after.hold == before.hold and after.voyage == before.voyage)
+}
+
+pub spec fn has_same_ice_if_abroad(before: Port, after: Port) -> Bool {
+  before.town == :boston or after.stack.weight() == before.stack.weight()
 }
 
 fn Company.cut_ice(edit self, crews: Int, date: Date) {
@@ -95,35 +104,77 @@ fn Company.cut_ice(edit self, crews: Int, date: Date) {
 }
 
 pub fn Company.pass_month(edit self, date: Date) {
-  claim @cut == old @cut
+  claim @cut == old @cut and @ships.size == old @ships.size
+
+  // Every port trades and melts once, and every ship melts and moves once. Then ships land their
+  // ice.
+  claim every i, port in old @ports {
+    is_port_after_landings(port.after_month(date), @ports[i], old @ships)
+  }
+
+  claim every i, ship in old @ships { is_ship_after_landings(ship.after_month(date), @ships[i]) }
 
   // However the ships move it about, time never adds to the company's ice.
   claim ice_held(@ports, @ships) <= ice_held(old @ports, old @ships)
 
   // A town's demand rises only in a month when that town has bought ice.
   claim every i, before in old @ports { is_earned(before, @ports[i]) }
-  claim every i, before in old @ports { has_traded_once(before, @ports[i], date) }
   claim every i, before in old @ports {
     @ports[i].market.follows_the_summer_rule(before.market, before.town, date.month)
   }
 
   @crews_out = 0
   for i in 0..@ports.size {
+    invariant every j, port in old @ports {
+      @ports[j] == if j < i { port.after_month(date) } else { port }
+    }
+
+    invariant every j in 0..i {
+      @ports[j].market.follows_the_summer_rule(
+        (old @ports)[j].market,
+        (old @ports)[j].town,
+        date.month,
+      )
+    }
+
     outcome = @ports[i].pass_month(date)
     @melted += outcome.melted
     @takings += outcome.takings
     @cash += outcome.takings
   }
 
+  spec traded = @ports
   for i in 0..@ships.size {
+    invariant @ships.size == old @ships.size
+    invariant every j, port in traded { @ports[j].market == port.market }
+    invariant every j, port in traded { is_port_after_landings(port, @ports[j], old @ships) }
+    invariant every j in 0..i {
+      is_ship_after_landings((old @ships)[j].after_month(date), @ships[j])
+    }
+
+    invariant every j in i..@ships.size { @ships[j] == (old @ships)[j] }
+
     melted = @ships[i].pass_month(date)
+    prove @ships[i] == (old @ships)[i].after_month(date)
+    prove if @ships[i].harbor() is some(town) { (old @ships)[i].is_due_at(town) }
     @melted += melted
     @unload(i)
   }
 }
 
-pub spec fn has_traded_once(before: Port, after: Port, date: Date) -> Bool {
-  after.market == before.after_month(date).market
+// A port is as it was, unless one of those ships was due there and has added to its store.
+pub spec fn is_port_after_landings(before: Port, after: Port, ships: [Ship]) -> Bool {
+  has_only_gained_ice(before, after)
+    and (after == before or any ship in ships { ship.is_due_at(before.town) })
+}
+
+spec fn has_only_gained_ice(before: Port, after: Port) -> Bool {
+  after == Port { ..before, stack: after.stack } and after.stack.weight() >= before.stack.weight()
+}
+
+// A ship is as it was, unless it's in harbor, and it has taken no ice aboard.
+pub spec fn is_ship_after_landings(before: Ship, after: Ship) -> Bool {
+  after.hold.weight() <= before.hold.weight() and (after == before or before.harbor() is not none)
 }
 
 pub spec fn is_earned(before: Port, after: Port) -> Bool {
@@ -132,6 +183,15 @@ pub spec fn is_earned(before: Port, after: Port) -> Bool {
 
 // A ship in harbor lands all that fits, and turns for home once it's empty.
 fn Company.unload(edit self, index: Int) {
+  spec harbor = (old @ships)[index].harbor()
+  claim every i, port in old @ports {
+    if harbor == port.town { has_only_gained_ice(port, @ports[i]) } else { @ports[i] == port }
+  }
+
+  claim is_ship_after_landings((old @ships)[index], @ships[index]) and @melted == old @melted
+  claim @ships.size == old @ships.size
+    and every i, ship in old @ships { i == index or @ships[i] == ship }
+
   edit ship = @ships[index]
   town = ship.harbor() else return
   edit port = @ports[Int(town)]

@@ -2,7 +2,8 @@
 import json { Json }
 import ./calendar { Date, Month, Winter, draw_winters, last_month, years }
 import ./company {
-  Company, has_same_custom, has_traded_once, ice_held, is_earned, is_untouched_if_away,
+  Company, has_same_custom, has_same_ice_if_abroad, ice_held, is_earned, is_port_after_landings,
+  is_ship_after_landings, is_untouched_if_away,
 }
 import ./news { News }
 import ./orders { Order, crew_wages }
@@ -84,8 +85,9 @@ pub fn Game.carry_out(edit self, order: Order) {
   claim @ice() == (old self).ice() or (order is :cut(_) and @month() % 12 <= 1)
   claim @ice() - (old self).ice() == @company.cut - old @company.cut
 
-  // No order reaches a town's habit, a ship that's away, the calendar or the weather.
+  // No order reaches a town's habit, the ice that has left Boston, the calendar or the weather.
   claim every i, before in old @company.ports { has_same_custom(before, @company.ports[i]) }
+  claim every i, before in old @company.ports { has_same_ice_if_abroad(before, @company.ports[i]) }
   claim every i, before in old @company.ships { is_untouched_if_away(before, @company.ships[i]) }
   claim @books == old @books and @winters == old @winters
 
@@ -104,11 +106,19 @@ pub fn Game.pass_month(edit self) {
   claim @company.cut == old @company.cut and @ice() <= (old self).ice()
   claim every i, before in old @company.ports { is_earned(before, @company.ports[i]) }
 
-  // Once those ships have loaded, every town trades exactly once, in this month of this year.
-  spec loaded = (old self).after_loading()
+  // Once those ships have loaded, every port and every ship has this month, in this year's weather.
   spec today = (old self).date()
+  spec loaded = (old self).after_loading()
   claim if not (old self).is_over() {
-    every i, before in loaded.ports { has_traded_once(before, @company.ports[i], today) }
+    every i, port in loaded.ports {
+      is_port_after_landings(port.after_month(today), @company.ports[i], loaded.ships)
+    }
+  }
+
+  claim if not (old self).is_over() {
+    every i, ship in loaded.ships {
+      is_ship_after_landings(ship.after_month(today), @company.ships[i])
+    }
   }
 
   claim if not (old self).is_over() {
@@ -150,6 +160,9 @@ fn Game.after_loading(self) -> Company {
 // Such a ship waits for its whole cargo.
 fn Game.repeat_voyages(edit self) -> List<News> {
   claim every i, before in old @company.ports { has_same_custom(before, @company.ports[i]) }
+  claim every i, before in old @company.ports { has_same_ice_if_abroad(before, @company.ports[i]) }
+  claim every i, before in old @company.ships { is_untouched_if_away(before, @company.ships[i]) }
+  claim @ice() == (old self).ice()
 
   var delays = List<News>()
   for i in 0..@company.ships.size {

@@ -129,6 +129,7 @@ pub fn Ship.pass_month(edit self, date: Date) -> Pounds {
 
   // Wherever the ship is, its hold melts, in the sawdust that was paid for when it sailed.
   claim @hold.is_left_of(old @hold, (old self).degrees(date), old @voyage.sawdust)
+  claim every town: Town { (@harbor() == town) == (old self).is_due_at(town) }
 
   melted = @hold.melt(@degrees(date), @voyage.sawdust)
   @months_from_home += @leg.heading()
@@ -146,6 +147,11 @@ pub fn Ship.pass_month(edit self, date: Date) -> Pounds {
   melted
 }
 
+pub fn Ship.after_month(take self, date: Date) -> Ship {
+  _ = @pass_month(date)
+  self
+}
+
 // How the planned voyage would end if it began now. It can't know next year's winter, and takes it
 // to be like this one.
 pub fn Ship.trial_voyage(self, take store: Stack, date: Date) -> Landing {
@@ -156,6 +162,14 @@ pub fn Ship.trial_voyage(self, take store: Stack, date: Date) -> Landing {
   }
 
   trial.landings.last() else panic("a voyage ends with a landing")
+}
+
+// Whether the ship will lie in that town's harbor as this month ends.
+pub spec fn Ship.is_due_at(self, town: Town) -> Bool {
+  match @leg {
+    :docked | :homebound => town == :boston and @months_from_home <= 1
+    :outbound | :anchored => town == @voyage.to and @months_from_home >= town.months_away - 1
+  }
 }
 
 pub fn Ship.harbor(self) -> Town? {
