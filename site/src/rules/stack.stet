@@ -31,6 +31,8 @@ pub fn Stack.space(self) -> Int { @piles.size * (@room.height * block_pounds) - 
 
 // A block counts until the last of it has melted. There are none beyond the floor's edge.
 pub fn Stack.blocks_at(self, x: Int, y: Int) -> Int {
+  claim result == @layers_on(x, y)
+
   square = @room.square_at(x, y) else return 0
   @piles[square].ceil_div(block_pounds)
 }
@@ -38,8 +40,12 @@ pub fn Stack.blocks_at(self, x: Int, y: Int) -> Int {
 // The air meets a pile's top, and each side of a block that has no other block against it.
 pub fn Stack.faces_at(self, square: Int) -> Int {
   claim result >= 0
+  claim if 0 <= square < @piles.size {
+    result == @open_faces_below(square % @room.length, square / @room.length, @room.height)
+  }
 
   (x, y) = @room.position(square)
+  proof open_faces_follow_heights(self, x, y, @room.height)
   height = @blocks_at(x, y)
   if height == 0 { return 0 }
   neighbors = [
@@ -49,6 +55,43 @@ pub fn Stack.faces_at(self, square: Int) -> Int {
     @blocks_at(x, y + 1),
   ]
   1 + neighbors.sum(neighbor => max(0, height - neighbor))
+}
+
+// This counts a pile's faces block by block, where `faces_at` compares the heights of piles.
+pub spec fn Stack.open_faces_below(self, x: Int, y: Int, layers: Int) -> Int {
+  if layers <= 0 { return 0 }
+  @open_faces_below(x, y, layers - 1) + @open_faces_of_block(x, y, layers - 1)
+}
+
+spec fn Stack.open_faces_of_block(self, x: Int, y: Int, z: Int) -> Int {
+  if @air(x, y, z) == 1 { return 0 }
+  @air(x - 1, y, z) + @air(x + 1, y, z) + @air(x, y - 1, z) + @air(x, y + 1, z) + @air(x, y, z + 1)
+}
+
+// This is 0 where there's any part of a block, and 1 everywhere else.
+spec fn Stack.air(self, x: Int, y: Int, z: Int) -> Int {
+  if @pounds_on(x, y) > z * block_pounds { 0 } else { 1 }
+}
+
+spec fn Stack.pounds_on(self, x: Int, y: Int) -> Int {
+  if 0 <= x < @room.length and 0 <= y < @room.width { @piles[y * @room.length + x] } else { 0 }
+}
+
+spec fn Stack.layers_on(self, x: Int, y: Int) -> Int { @pounds_on(x, y).ceil_div(block_pounds) }
+
+proof fn open_faces_follow_heights(stack: Stack, x: Int, y: Int, layers: Int) {
+  require layers >= 0
+
+  spec height = min(layers, stack.layers_on(x, y))
+  spec top = if 0 < stack.layers_on(x, y) <= layers { 1 } else { 0 }
+  claim stack.open_faces_below(x, y, layers)
+    == top
+      + max(0, height - stack.layers_on(x - 1, y))
+      + max(0, height - stack.layers_on(x + 1, y))
+      + max(0, height - stack.layers_on(x, y - 1))
+      + max(0, height - stack.layers_on(x, y + 1))
+
+  if layers > 0 { open_faces_follow_heights(stack, x, y, layers - 1) }
 }
 
 pub fn Stack.exposed_faces(self) -> Int {

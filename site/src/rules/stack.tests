@@ -29,6 +29,19 @@ test "a stack of eight times the ice loses half as large a share" {
   expect melted(stacked(192, 8, 6), 72, :buried) == 4 * melted(stacked(24, 4, 3), 72, :buried)
 }
 
+// The pounds in each million that a full room loses in a month.
+fn share_lost(room: Room) -> Int {
+  stack = Stack { room, piles: List.filled(room.squares(), room.height * block_pounds) }
+  melted(stack, 42, :buried) * 1_000_000 / stack.pounds()
+}
+
+test "a stack that's longer, wider or taller always loses a smaller share" {
+  room = Room { length: each(1..12), width: each(1..12), height: each(1..8) }
+  expect share_lost(Room { ..room, length: room.length + 1 }) < share_lost(room)
+  expect share_lost(Room { ..room, width: room.width + 1 }) < share_lost(room)
+  expect share_lost(Room { ..room, height: room.height + 1 }) < share_lost(room)
+}
+
 test "a pile can't lose more than it has" {
   expect melted(stacked(1, 1, 1), 100, :bare) == block_pounds
 }
