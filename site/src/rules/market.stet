@@ -45,6 +45,12 @@ pub fn Pricing.price(self, town: Town, date: Date) -> Int {
 pub fn Market.wanted(self, town: Town, date: Date) -> Pounds {
   claim if @demand == 0 and @pricing != :samples { result == 0 }
 
+  // Nobody buys below 60 degrees. From there up, samples always find takers, and everyone who has
+  // the habit pays a fair price.
+  claim if town.degrees(date) < 60 or @pricing == :closed { result == 0 }
+  claim if town.degrees(date) >= 60 and @pricing == :samples { result > @demand }
+  claim if town.degrees(date) >= 60 and @pricing == :fair { result == @demand }
+
   if not town.is_warm(date) { return 0 }
   curious = if @pricing == :samples { town.appetite * block_pounds / 4 } else { 0 }
   @demand * @pricing.buying_percent / 100 + curious
@@ -52,11 +58,16 @@ pub fn Market.wanted(self, town: Town, date: Date) -> Pounds {
 
 // Lets a month pass in which that much ice reached the town's customers.
 pub fn Market.trade(edit self, town: Town, date: Date, sold: Pounds) {
-  claim @follows_the_summer_rule(old self, town, date.month)
   claim @bought == old @bought + sold
+  claim @follows_the_summer_rule(old self, town, date.month)
   claim if @demand > old @demand { sold > 0 }
   claim if town.is_end_of_summer(date.month) and sold == 0 and not old @had_ice_this_summer {
     @demand == 0
+  }
+
+  // Samples do teach a town, if there's more than a pound of them and enough for its customers.
+  claim if @pricing == :samples and sold >= max(2, old @demand) {
+    @demand > old @demand or @demand == town.appetite * block_pounds
   }
 
   // A tenth of those who go without in a warm month give up the habit.

@@ -35,6 +35,14 @@ test "a cold month sells nothing, and costs no customers" {
   expect market.demand == 10_000
 }
 
+test "a town buys at exactly 60 degrees, and not at 58" {
+  (february, december) = (fair(1), fair(11))
+  expect (Town.new_orleans.degrees(february), Town.new_orleans.degrees(december)) == (58, 60)
+  expect used_to(10_000, :fair).wanted(:new_orleans, february) == 0
+  expect used_to(10_000, :fair).wanted(:new_orleans, december) == 10_000
+  expect Pricing.fair.price(:new_orleans, december) == 9
+}
+
 test "one delivery saves a summer, but not the next one" {
   var market = used_to(10_000, :dear)
   for month in 5..19 {

@@ -47,6 +47,12 @@ pub fn Town.degrees(self, date: Date) -> Int {
 
 pub fn Town.is_warm(self, date: Date) -> Bool { @degrees(date) >= coolest_for_selling }
 
+// No town loses its habit because a summer month was too cool to sell in.
+pub proof fn summer_is_always_warm(town: Town, date: Date) {
+  require town.is_summer(date.month)
+  claim town.is_warm(date)
+}
+
 // In dollars a ton.
 pub fn Town.fair_price(self, date: Date) -> Int {
   claim result >= 0

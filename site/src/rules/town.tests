@@ -18,3 +18,14 @@ test "Rio's summer is December to February" {
   expect Town.rio.best_price(:fair) == 47
   expect Town.rio.degrees(fair(1)) == 88
 }
+
+test "Boston's year, month by month, after each kind of winter" {
+  (winter, january, february) =
+    each((Winter.hard, 18, 20), (Winter.fair, 26, 28), (Winter.mild, 35, 37))
+  expect List.filled_by(12, month => Town.boston.degrees(Date { month: 36 + month, winter }))
+    == [january, february, 36, 48, 61, 71, 77, 80, 70, 56, 43, 31]
+}
+
+test "Boston's winter changes no other town's air" (town: Town, date: Date) {
+  if town != :boston { expect town.degrees(date) == town.degrees(fair(date.month)) }
+}
