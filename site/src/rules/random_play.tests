@@ -1,0 +1,117 @@
+// Whole games by a player who gives orders at random. Generated Orders seldom name a real ship or a
+// plan that fits it, so these are drawn from what the page offers.
+import json
+import random
+import ./advice { advice_for }
+import ./game { Game }
+import ./market { Pricing }
+import ./melting { Sawdust }
+import ./orders { Order, crews_available }
+import ./room { Footprint }
+import ./ship { Plan, Rig }
+import ./town { Town }
+
+fn any_order(edit rng: random.Rng, game: Game) -> Order {
+  town = Town.all[rng.below(Town.all.size)]
+  room = game.company.port(town).stack.room
+  ship = rng.below(game.company.ships.size)
+  match rng.below(12) {
+    0 | 1 => :cut(crews_available(game.company, game.date()))
+    2 => :restack(town, Footprint {
+      length: 1 + rng.below(room.length),
+      width: 1 + rng.below(room.width),
+    })
+    3 => :move_block(town, rng.below(room.squares()), rng.below(room.squares()))
+    4 => :add_sawdust(town)
+    5 => if rng.chance(0.2) { :build(town) } else { :buy_ship(Rig.all[rng.below(Rig.all.size)]) }
+    6 => :set_pricing(town, Pricing.all[rng.below(Pricing.all.size)])
+    7 | 8 => :set_plan(ship, any_plan(edit rng, game.company.ships[ship].rig))
+    9 | 10 => :sail(ship)
+    else => :recall(ship)
+  }
+}
+
+fn any_plan(edit rng: random.Rng, rig: Rig) -> Plan {
+  Plan {
+    to: Town.all[1 + rng.below(Town.all.size - 1)],
+    tons: 1 + rng.below(rig.room.blocks()),
+    sawdust: Sawdust.all[rng.below(Sawdust.all.size)],
+    repeats: rng.chance(0.5),
+  }
+}
+
+// Calls `check` with the game before and after each press of Next month. The player starts rich, or
+// he'd be ruined in his first year.
+fn each_month(seed: Int, check: fn(Game, Game)) {
+  var rng = random.new(seed)
+  var game = json.decode<Game>(json.encode(Game(seed)).replace(`"cash":800`, `"cash":60000`))
+  while not game.is_over() {
+    for _ in 0..8 {
+      order = any_order(edit rng, game)
+      if game.refusal(order) is none { game.carry_out(order) }
+    }
+
+    before = copy game
+    game.pass_month()
+    check(before, game)
+  }
+
+  expect game.month() > 60 and game.company.sold() > 0
+}
+
+test "each town buys what its forecast said, and the cash is the takings less the fares" (
+  seed: Int,
+) {
+  each_month(seed, (before, after) => {
+    var takings = 0, fares = 0
+    for i, port in before.company.ports {
+      forecast = before.forecast(port.town)
+      expect after.company.ports[i].market.bought == port.market.bought + forecast.sold
+      takings += forecast.takings
+    }
+
+    for i, ship in before.company.ships {
+      if ship.leg == :docked and after.company.ships[i].leg != :docked {
+        expect ship.plan.repeats and after.company.ships[i].loaded >= ship.plan.tons * 2000
+        fares += ship.fare()
+      }
+    }
+
+    expect after.company.takings == before.company.takings + takings
+    expect after.company.cash == before.company.cash + takings - fares
+  })
+}
+
+test "each month's entry in the books agrees with the piles and the markets" (seed: Int) {
+  each_month(seed, (before, after) => {
+    (entry, company) = (after.books[before.month()], after.company)
+    expect after.books[..before.month()] == before.books
+    expect entry.cut == company.cut and entry.cut == entry.sold + entry.melted + entry.remaining
+    expect entry.sold == company.ports.sum(port => port.market.bought)
+    expect entry.remaining
+      == company.ports.sum(port => port.stack.piles.sum())
+        + company.ships.sum(ship => ship.hold.piles.sum())
+    for i, port in company.ports { expect entry.demands[i] == port.market.demand }
+  })
+}
+
+test "the clerk never advises an order that would be refused" (seed: Int) {
+  each_month(seed, (game, _) => {
+    order: Order = match advice_for(game) {
+      :cut_ice => :cut(1)
+      :add_sawdust(town) => :add_sawdust(town)
+      :build_shed(town) => :build(town)
+      :sail(ship) => :sail(ship)
+      :expand => :buy_ship(:brig)
+      else => return
+    }
+
+    expect game.refusal(order) is none
+  })
+}
+
+test "a game reads back just as it was saved" (seed: Int) {
+  each_month(seed, (game, _) => {
+    if game.month() % 13 == 0 { expect json.decode<Game>(json.encode(game)) == game }
+  })
+}
