@@ -49,6 +49,7 @@ pub fn Company.remaining(self) -> Int {
 pub fn Company.carry_out(edit self, order: Order, date: Date) {
   claim fails == (order.refusal(old self, date) is not none)
   claim if fails { identical(self, old self) } else { @cash == old @cash - order.cost(old self) }
+  claim @cash <= old @cash
 
   // Ice comes only from the pond, in winter, and no order melts any.
   claim @cut == old @cut or (order is :cut(_) and date.is_cutting_season())

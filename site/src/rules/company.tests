@@ -20,3 +20,9 @@ test "a plan for one ton doesn't bury a whole hold in one ton's sawdust" {
   give(edit company, [:set_plan(1, Plan { to: :havana, tons: 1, sawdust: :buried })], february)
   expect Order.sail(1).cost(company) == 2 * 25 + 3 * 8
 }
+
+test "the wharf has berths for six ships" {
+  var company = Company { ..Company(), cash: 5000 }
+  for _ in 0..5 { company.carry_out(:buy_ship(:sloop), january) }
+  expect company.carry_out(:buy_ship(:sloop), january) fails orders.Refusal.fleet_is_full
+}

@@ -84,6 +84,8 @@ pub fn Game.carry_out(edit self, order: Order) {
     @company.cash == old @company.cash - order.cost(old @company)
   }
 
+  claim @company.cash <= old @company.cash
+
   // Only an order to cut, in January or February, changes how much ice there is.
   claim @ice() == (old self).ice() or (order is :cut(_) and @month() % 12 <= 1)
   claim @ice() - (old self).ice() == @company.cut - old @company.cut

@@ -59,6 +59,16 @@ test "a forecast leaves out the ice that a standing order is about to ship" {
   expect game.forecast(:boston).melted == 0
 }
 
+test "a voyage lands just what the player was told it would, in any port and any month" {
+  plan = Plan { to: Town.all[each(1..7)], tons: 60, sawdust: :buried }
+  sawdust: List<Order> = List.filled(3, :add_sawdust(:boston))
+  var game = after(sawdust + [:cut(16), :set_plan(0, plan)], each(0..=12 - plan.to.months_away))
+  promised = game.company.ships[0].trial_voyage(game.company.port(:boston).stack, game.date())
+  game.carry_out(:sail(0))
+  for _ in 0..plan.to.months_away { game.pass_month() }
+  expect promised.landed > 0 and game.company.ships[0].landings == [promised]
+}
+
 test "the news follows one cargo from samples to a broken habit" {
   voyage: List<Order> = [:cut(3), :sail(0)]
   expect after(voyage, 1).news is [:landed(0, _)]

@@ -1,3 +1,5 @@
+import ./room { Side }
+
 const january = Date { month: 0, winter: :fair }
 
 fn after(orders: [Order]) -> Company {
@@ -52,4 +54,32 @@ test "a ship waits at a full quay, and can bring the rest home" {
   company.carry_out(:recall(1), january)
   company.pass_month(january)
   expect company.ships[1].hold.is_empty() and not company.port(:boston).stack.is_empty()
+}
+
+test "crews that are hired a few at a time share the month's ice" {
+  mild = Date { month: 0, winter: :mild }
+  var company = Company()
+  for _ in 0..2 { company.carry_out(:cut(2), mild) }
+  expect crews_available(company, mild) == 1
+  expect Order.cut(2).refusal(company, mild) == :pond_is_cut
+  expect crews_available(company, Date { ..mild, month: 2 }) == 0
+}
+
+test "an order needs a crew, a ship that exists, and a cargo or a footprint that fits" {
+  order: Order = each(
+    Order.cut(0),
+    Order.cut(-1),
+    Order.sail(1),
+    Order.recall(0),
+    Order.set_plan(0, Plan { to: :rio, tons: 61, sawdust: :bare }),
+    Order.restack(:havana, Footprint { length: 7, width: 5 }),
+    Order.restack(:havana, Footprint { length: 6, width: 6 }),
+  )
+  expect after([:cut(1), order]) fails Refusal.impossible
+}
+
+test "ice that's cut later is stacked within the chosen footprint, which may be the whole floor" {
+  (side, faces) = each((Side(2), 4 + 8 * 5), (Side(9), 20 + 24))
+  company = after([:restack(:boston, Footprint { length: side, width: side }), :cut(1)])
+  expect company.port(:boston).stack.exposed_faces() == faces
 }

@@ -81,6 +81,8 @@ pub fn Port.pass_month(edit self, date: Date) -> Outcome {
 
   // What isn't sold melts in this town's air on this date, under this store's sawdust.
   claim @stack.is_left_of(unsold(old @stack, result.sold), @town.degrees(date), old @sawdust)
+  claim @sawdust.layers
+    == if date.month % 12 == 11 { max(0, old @sawdust.layers - 1) } else { old @sawdust.layers }
 
   sold = @stack.take_out(@market.wanted(@town, date))
   takings = sold * @market.pricing.price(@town, date) / block_pounds

@@ -56,3 +56,7 @@ test "ice that's still aboard counts toward the next cargo" {
   ship.plan.tons = 10
   expect ship.pounds_to_load() == 0
 }
+
+test "a small cargo is stacked snugly, and not spread over the hold" {
+  expect sloop_bound_for(:havana, 8).hold.exposed_faces() == 4 + 4 * 4
+}

@@ -67,6 +67,14 @@ test "a block can't be moved from bare floor, through the roof or off the floor"
   expect (stack.piles[tower], stack.piles[stray]) == (6000, 4000)
 }
 
+test "a block can be moved to and from the first square, and up to the roof" {
+  var stack = stacked(4, 1, 1)
+  (tower, corner) = (19, each(0, 47))
+  stack.move_block(tower, corner)
+  stack.move_block(corner, tower)
+  expect stack == stacked(4, 1, 1)
+}
+
 // This looks at each face of each block, where the stack compares the heights of piles.
 fn faces_one_by_one(stack: Stack) -> Int {
   var blocks = Set<(Int, Int, Int)>()
