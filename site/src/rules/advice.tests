@@ -1,3 +1,4 @@
+import ./market { Pricing }
 import ./orders { Order }
 import ./room { Footprint }
 
@@ -40,4 +41,27 @@ test "doing just as the clerk says makes a profit in the first year" {
   }
 
   expect game.company.cash > 800
+}
+
+test "the clerk urges a reserve before a mild winter, if there's ice to keep" {
+  (crews, advice) = each((0, Advice.wait_for_winter), (15, Advice.hold_reserves))
+  var game = Game(1)
+  for _ in 0..24 { game.pass_month() }
+  if crews > 0 { game.carry_out(:cut(crews)) }
+  for _ in 0..3 { game.carry_out(:add_sawdust(:boston)) }
+  for _ in 0..8 { game.pass_month() }
+  expect advice_for(game) == advice
+}
+
+test "the clerk suggests samples once a habit is broken, and a price once it's taught" {
+  (pricing, advice) = each(
+    (Pricing.closed, Advice.offer_samples(:boston)),
+    (Pricing.samples, Advice.raise_price(:boston)),
+  )
+  var game = Game(1)
+  game.carry_out(:cut(20))
+  for _ in 0..3 { game.carry_out(:add_sawdust(:boston)) }
+  game.carry_out(:set_pricing(:boston, pricing))
+  for _ in 0..8 { game.pass_month() }
+  expect advice_for(game) == advice
 }

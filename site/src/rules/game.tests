@@ -101,6 +101,19 @@ test "the almanac warns of a mild winter in September" {
   expect after([], 36).news == [:winter(:mild)]
 }
 
+test "every January's news is that year's winter, and the almanac is never wrong" (seed: Int) {
+  var game = Game(seed)
+  for month in 0..120 {
+    winter = game.winters[month / 12]
+    is_mild_next = game.winters.get(month / 12 + 1) == :mild
+    expect game.news.has(:winter(winter)) == (month % 12 == 0)
+    expect game.news.has(:mild_winter_ahead) == (month % 12 == 8 and is_mild_next)
+    game.pass_month()
+  }
+
+  expect game.news.is_empty()
+}
+
 test "any orders at all leave the books in balance" (months: List<List<Order>>) {
   var game = after([:cut(8)], 0)
   for month in months {
