@@ -61,3 +61,38 @@ test "play goes on when nothing can be saved" {
   tab.click("Cut 180 tons $225")
   expect figures(tab)[2] == "180 tons"
 }
+
+test "a saved game whose ship is off its route isn't loaded" {
+  rich = json.encode(Game(1)).replace(`"cash":800`, `"cash":900`)
+  expect figures(open_saved(rich.replace(`"months_from_home":0`, `"months_from_home":4`)))
+    == opening
+}
+
+test "Undo is saved, and can't bring back a company that was given up" {
+  tab = open_tab("/")
+  for button in ["Cut 180 tons $225", "Undo"] { tab.click(button) }
+  tab.reload()
+  expect figures(tab) == opening
+  for button in ["Cut 180 tons $225", "New game", "Start over"] { tab.click(button) }
+  expect tab.is_disabled("Undo")
+}
+
+test "a slide of a cargo is undone at once, and so is another that follows the Undo" {
+  tab = open_tab("/")
+  for _ in 0..2 {
+    for tons in ["50", "40"] { tab.type("Cargo", tons) }
+    tab.click("Undo")
+    expect tab.value("Cargo") == "60" and tab.is_disabled("Undo")
+  }
+}
+
+test "an order in another tab stops time that's running in this one" {
+  first = open_tab("/")
+  second = open_tab("/")
+  first.set_frame_rate(2)
+  second.set_frame_rate(2)
+  first.click("Run")
+  second.click("Cut 180 tons $225")
+  wait(2s)
+  expect figures(first) == ["February 1806", "$575", "180 tons"]
+}

@@ -38,6 +38,17 @@ test "the fare follows the plan, and a plan made at sea is for the next voyage" 
   expect berths(tab) == ["3 months from Rio, with 30 tons aboard."]
 }
 
+test "sawdust that's ordered at sea saves none of the cargo" {
+  tab = with_ice()
+  tab.type("Packing", "No sawdust")
+  tab.click("Sail $50")
+  tab.type("Packing", "Buried in sawdust")
+  tab.click("Next month")
+
+  // Its 74 bare faces lose 300 pounds each.
+  expect tab.texts(css(".news span")) == ["Favorite reached Havana with 48.9 tons of her 60 tons."]
+}
+
 test "a ship on repeat sails by herself, and a new ship has her own orders" {
   tab = with_ice()
   tab.click("Repeat")
