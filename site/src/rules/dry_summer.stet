@@ -35,6 +35,7 @@ pub fn play_into_summer(take game: Game, town: Town, moves: [Move]) -> (Game, Ga
       market.had_ice_this_summer == (market.bought > before.bought)
     }
 
+    // The habit lasts until the third month has passed, and then only if there was ice.
     invariant if passed == 3 and not market.had_ice_this_summer { market.demand == 0 }
     invariant if passed < 3 or (passed == 3 and market.had_ice_this_summer) {
       market.demand > 0 or before.demand == 0

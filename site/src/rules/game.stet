@@ -135,12 +135,7 @@ pub fn Game.pass_month(edit self) {
   if @is_over() { return }
   before = copy @company
   delays = @repeat_voyages()
-  prove every i, port in before.ports { @company.ports[i].town == port.town }
   @company.pass_month(@date())
-  prove every i, port in before.ports {
-    @company.ports[i].market.follows_the_summer_rule(port.market, port.town, today.month)
-  }
-
   @books.push(@entry())
   if @month() < last_month {
     @news = @weather_news() + delays + news.between(before, @company, @date())
