@@ -85,8 +85,7 @@ pub spec fn has_same_custom(before: Port, after: Port) -> Bool {
     and after.market.had_ice_this_summer == before.market.had_ice_this_summer
 }
 
-// A ship that has sailed is still away, with the same cargo, in the same sawdust, for the same
-// port.
+// A ship that had sailed is still away, with the same cargo, sawdust and destination.
 pub spec fn is_untouched_if_away(before: Ship, after: Ship) -> Bool {
   before.leg == :docked
     or (after.leg != :docked and after.hold == before.hold and after.voyage == before.voyage)
@@ -107,8 +106,7 @@ fn Company.cut_ice(edit self, crews: Int, date: Date) {
 pub fn Company.pass_month(edit self, date: Date) {
   claim @cut == old @cut and @ships.size == old @ships.size
 
-  // Every port trades and melts once, and every ship melts and moves once. Then ships land their
-  // ice.
+  // Each port trades and melts once, and each ship melts and moves once, before any ice is landed.
   claim every i, port in old @ports {
     is_port_after_landings(port.after_month(date), @ports[i], old @ships)
   }

@@ -76,7 +76,7 @@ pub fn Game.refusal(self, order: Order) -> orders.Refusal? {
 }
 
 pub fn Game.carry_out(edit self, order: Order) {
-  // An order fails just when its button is disabled, and otherwise costs what the button says.
+  // An order fails just when it has a refusal, and otherwise takes just its quoted cost.
   claim fails == ((old self).refusal(order) is not none)
   claim if fails {
     identical(self, old self)
@@ -109,9 +109,11 @@ pub fn Game.pass_month(edit self) {
 
   // A month adds no ice, even when ships on Repeat sail in it.
   claim @company.cut == old @company.cut and @ice() <= (old self).ice()
+
+  // A town's demand rises only in a month when that town has bought ice.
   claim every i, before in old @company.ports { is_earned(before, @company.ports[i]) }
 
-  // Once those ships have loaded, every port and every ship has this month, in this year's weather.
+  // Once ships on Repeat have loaded, each port and ship passes one month in this year's weather.
   spec today = (old self).date()
   spec loaded = (old self).after_loading()
   claim if not (old self).is_over() {

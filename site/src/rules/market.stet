@@ -98,6 +98,7 @@ pub spec fn Market.follows_the_summer_rule(
     }
 }
 
+// A claim can't call `trade`, which edits, so it calls this.
 pub fn Market.after_trade(take self, town: Town, date: Date, sold: Pounds) -> Market {
   @trade(town, date, sold)
   self

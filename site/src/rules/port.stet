@@ -94,11 +94,13 @@ pub fn Port.pass_month(edit self, date: Date) -> Outcome {
   Outcome { sold, takings, melted }
 }
 
+// A claim can't call `take_out`, which edits, so it calls this.
 fn unsold(take stack: Stack, sold: Pounds) -> Stack {
   _ = stack.take_out(sold)
   stack
 }
 
+// A claim can't call `pass_month`, which edits, so it calls this.
 pub fn Port.after_month(take self, date: Date) -> Port {
   _ = @pass_month(date)
   self

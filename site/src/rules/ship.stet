@@ -147,6 +147,7 @@ pub fn Ship.pass_month(edit self, date: Date) -> Pounds {
   melted
 }
 
+// A claim can't call `pass_month`, which edits, so it calls this.
 pub fn Ship.after_month(take self, date: Date) -> Ship {
   _ = @pass_month(date)
   self
