@@ -1,4 +1,5 @@
 import ./merchant { played }
+import ./room { Footprint }
 import ./ship { Plan, Tons }
 
 const shuttle = Plan { to: :havana, tons: 60, sawdust: :packed, repeats: true }
@@ -99,6 +100,18 @@ test "the almanac warns of a mild winter in September" {
   expect not after([], each(20, 31, 36)).expects_mild_winter()
   expect after([], 32).news == [:mild_winter_ahead]
   expect after([], 36).news == [:winter(:mild)]
+}
+
+test "a game's mild January melts both its reserve and its cargo" {
+  var game = after([], 36)
+  game.carry_out(:cut(2))
+  game.carry_out(:set_plan(0, Plan { ..shuttle, tons: 8 }))
+  game.carry_out(:sail(0))
+  game.carry_out(:restack(:boston, Footprint { length: 2, width: 2 }))
+  game.pass_month()
+
+  // Four blocks stay, with 12 bare faces at 35 degrees. Eight sail, with 20 packed faces at 51.
+  expect game.company.melted == 12 * 3 * 20 + 20 * 19 * 8
 }
 
 test "every January's news is that year's winter, and the almanac is never wrong" (seed: Int) {
