@@ -1,6 +1,7 @@
 import json
 import test_tabs { open_tab, wait }
 import ./helpers { figures, open_game, open_saved }
+import ./rules/merchant { played }
 
 with test_tabs
 
@@ -95,4 +96,14 @@ test "an order in another tab stops time that's running in this one" {
   second.click("Cut 180 tons $225")
   wait(2s)
   expect figures(first) == ["February 1806", "$575", "180 tons"]
+}
+
+test "a tab that slept through five years of play doesn't save its old game over them" {
+  tab = open_game(Game(1))
+  tab.hide()
+  tab.store(:local, "game", json.encode(played(60)), is_heard: false)
+  tab.show()
+  tab.click("Next month")
+  tab.reload()
+  expect figures(tab)[0] == "January 1811"
 }
