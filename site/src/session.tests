@@ -107,3 +107,33 @@ test "a tab that slept through five years of play doesn't save its old game over
   tab.reload()
   expect figures(tab)[0] == "January 1811"
 }
+
+test "whatever is done in a tab that's behind, it only catches up" {
+  set_time_limit(120s)
+  sloop = "60-ton sloop $400"
+  (earlier, later): (List<Text>, List<Text>) = each(
+    ([sloop], ["Add sawdust $27"]),
+    ([sloop], ["Undo"]),
+    ([sloop], ["Run"]),
+    ([sloop], ["New game", "Start over"]),
+    ([sloop, sloop], ["Play again"]),
+  )
+  tab = open_game(Game(1))
+  for button in earlier { tab.click(button) }
+  newer = json.encode(played(3))
+  tab.store(:local, "game", newer, is_heard: false)
+  for button in later { tab.click(button) }
+  wait(2s)
+  expect tab.stored(:local, "game") == newer
+  expect figures(tab)[0] == "April 1806" and tab.is_disabled("Undo")
+}
+
+test "a tab that's ahead of its last save, for want of room, isn't pulled back to it" {
+  tab = open_game(Game(1))
+  tab.set_storage_full(true)
+  for button in ["Cut 180 tons $225", "Sail $70", "Next month"] { tab.click(button) }
+  tab.set_storage_full(false)
+  tab.click("Next month")
+  tab.reload()
+  expect figures(tab)[..2] == ["March 1806", "$531"]
+}
