@@ -99,7 +99,16 @@ fn forget_orders() {
   @last_order = none
 }
 
+// A tab that was frozen hasn't heard what others saved meanwhile. Returns true if it was behind.
+fn catch_up() -> Bool {
+  shown = copy @game
+  @saved.read_again()
+  @game != shown
+}
+
+// A move that was made on an outdated game is dropped, since saving it would erase the later play.
 fn move_to(take next: Game) {
+  if catch_up() { return }
   @before = @game.company
   @game = next
   @saved.set(@game)
