@@ -48,3 +48,11 @@ test "the books still balance after someone presses things at random" {
   pounds = tab.texts(css(".balance dd")).filter_map(total => total.replace(",", "").to_int())
   expect pounds[0] == pounds[1] + pounds[2] + pounds[3]
 }
+
+test "holding N down passes just one month" {
+  tab = open_game(played(0))
+  tab.key_down("n")
+  for _ in 0..4 { tab.key_repeat("n") }
+  tab.key_up("n")
+  expect figures(tab)[0] == "February 1806"
+}
