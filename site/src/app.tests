@@ -56,3 +56,16 @@ test "holding N down passes just one month" {
   tab.key_up("n")
   expect figures(tab)[0] == "February 1806"
 }
+
+test "a shortcut that's held down does to the game just what one press does" {
+  set_time_limit(120s)
+  key = each("r", "n", "z")
+  tab = open_game(played(0))
+  for button in ["Cut 180 tons $225", "Add sawdust $27"] { tab.click(button) }
+  if key == "z" { tab.key_down("ctrl") }
+  before = figures(tab)
+  tab.key_down(key)
+  after_one_press = figures(tab)
+  for _ in 0..2 { tab.key_repeat(key) }
+  expect after_one_press != before and figures(tab) == after_one_press
+}
