@@ -16,6 +16,9 @@ var listener = shortcuts.Listener()
 
 fn press(key: KeyEvent) {
   shortcut = @listener.press(key, help.commands) else return
+
+  // A month can't be undone, so a key that's held down acts only once.
+  if key.repeat { return }
   match shortcut {
     :next_month => session.pass_month()
     :run => session.set_running(not session.is_running)
