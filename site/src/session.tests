@@ -137,3 +137,11 @@ test "a tab that's ahead of its last save, for want of room, isn't pulled back t
   tab.reload()
   expect figures(tab)[..2] == ["March 1806", "$531"]
 }
+
+test "undoing Repeat keeps the destination that was chosen before it" {
+  tab = open_game(Game(1))
+  tab.type("Destination", "Rio, 3 months")
+  tab.click("Repeat")
+  tab.click("Undo")
+  expect not tab.is_checked("Repeat") and tab.value("Destination") == "rio"
+}
