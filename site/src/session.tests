@@ -1,5 +1,5 @@
 import json
-import test_tabs { open_tab, wait }
+import test_tabs { BrowserTab, open_tab, wait }
 import ./helpers { figures, open_game, open_saved }
 import ./rules/merchant { played }
 
@@ -144,4 +144,26 @@ test "undoing Repeat keeps the destination that was chosen before it" {
   tab.click("Repeat")
   tab.click("Undo")
   expect not tab.is_checked("Repeat") and tab.value("Destination") == "rio"
+}
+
+const settings: List<(Text, Text)> = [
+  ("Destination", "Rio, 3 months"), ("Cargo", "30"), ("Packing", "No sawdust"), ("Cargo", "20"),
+  ("Length", "5"), ("Width", "4"), ("Length", "3"),
+]
+
+fn values(tab: BrowserTab) -> List<Text> { settings.map(((control, _)) => tab.value(control)) }
+
+test "Undo retraces the controls that were used, one at a time" {
+  set_time_limit(120s)
+  tab = open_game(Game(1))
+  var seen = List<List<Text>>()
+  for (control, value) in each(settings, settings.reversed()) {
+    seen.push(values(tab))
+    tab.type(control, value)
+  }
+
+  for earlier in reverse seen {
+    tab.click("Undo")
+    expect values(tab) == earlier
+  }
 }
