@@ -24,7 +24,7 @@ pub var progress = 1.0
 
 // Only this month's orders can be undone, so that nobody can look ahead at the weather.
 var history = undo.History<Game>.new()
-var last_order: Order? = none
+var last_slider: Slider? = none
 pub live can_undo = @history.can_undo()
 
 pub var is_running = false
@@ -38,23 +38,27 @@ pub fn give(order: Order) {
   var next = @game
   next.carry_out(order) catch _ { return }
   if next == @game { return }
-  if not continues_a_slide(order) { @history.record(@game) }
-  @last_order = order
+  slider = slider_behind(order)
+  if slider is none or slider != @last_slider { @history.record(@game) }
+  @last_slider = slider
   move_to(next)
 }
 
 // A slider gives an order at each notch, and they're undone together.
-fn continues_a_slide(order: Order) -> Bool {
-  match (@last_order, order) {
-    (some(:restack(earlier, _)), :restack(town, _)) => earlier == town
-    (some(:set_plan(earlier, _)), :set_plan(ship, _)) => earlier == ship
-    else => false
+type Slider = length(Town) | width(Town) | cargo(ship: Int)
+
+fn slider_behind(order: Order) -> Slider? {
+  match order {
+    :restack(town, to) if to.length != @company.port(town).footprint.length => :length(town)
+    :restack(town, _) => :width(town)
+    :set_plan(ship, plan) if plan.tons != @company.ships[ship].plan.tons => :cargo(ship)
+    else => none
   }
 }
 
 pub fn take_back() {
   var earlier = @game
-  @last_order = none
+  @last_slider = none
   if @history.undo(edit earlier) { move_to(earlier) }
 }
 
@@ -96,7 +100,7 @@ fn follow_other_tab() {
 
 fn forget_orders() {
   @history.clear()
-  @last_order = none
+  @last_slider = none
 }
 
 // A tab that was frozen hasn't heard what others saved meanwhile. Returns true if it was behind.
