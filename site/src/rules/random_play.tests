@@ -110,6 +110,30 @@ test "the clerk never advises an order that would be refused" (seed: Int) {
   })
 }
 
+// Whether the town loses its habit in those months, if its stall is open but no more ships sail.
+fn is_lost_unless_a_ship_sails(take game: Game, town: Town, months: Int) -> Bool {
+  if game.is_over() or game.company.port(town).market.demand == 0 { return false }
+  game.carry_out(:set_pricing(town, :fair))
+  for i, ship in copy game.company.ships {
+    game.carry_out(:set_plan(i, Plan { ..ship.plan, repeats: false }))
+  }
+
+  for _ in 0..months { game.pass_month() }
+  game.company.port(town).market.demand == 0
+}
+
+test "the last month in which a ship could save a habit has a warning, and no other does" (
+  seed: Int,
+) {
+  each_month(seed, (_, game) => {
+    for town in Town.all[1..] {
+      is_last_chance = town.is_end_of_summer(game.month() + town.months_away)
+        and is_lost_unless_a_ship_sails(game, town, town.months_away + 1)
+      expect game.news.has(:habit_at_risk(town)) == is_last_chance
+    }
+  })
+}
+
 test "a game reads back just as it was saved" (seed: Int) {
   each_month(seed, (game, _) => {
     if game.month() % 13 == 0 { expect json.decode<Game>(json.encode(game)) == game }
