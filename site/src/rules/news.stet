@@ -1,6 +1,6 @@
 // What the player is told at the start of a month.
 import json { Json }
-import ./calendar { Date, Winter }
+import ./calendar { Date, Winter, last_month }
 import ./company { Company }
 import ./port { Port }
 import ./ship { Landing }
@@ -37,9 +37,7 @@ pub fn between(before: Company, after: Company, date: Date) -> List<News> {
   }
 
   for i, port in after.ports {
-    is_awaiting_ship =
-      after.ships.any(ship => ship.leg == :outbound and ship.voyage.to == port.town)
-    if is_last_chance(port, date) and not is_awaiting_ship { news.push(:habit_at_risk(port.town)) }
+    if is_last_chance(after, port.town, date) { news.push(:habit_at_risk(port.town)) }
     news.append(from_port(before.ports[i], port))
   }
 
@@ -60,10 +58,17 @@ fn from_port(before: Port, after: Port) -> List<News> {
 }
 
 // Whether a ship would have to sail this month, to save the town from a summer without ice.
-fn is_last_chance(port: Port, date: Date) -> Bool {
-  is_unserved =
-    port.market.demand > 0 and port.stack.is_empty() and not port.market.had_ice_this_summer
-  is_unserved
-    and port.town != :boston
-    and port.town.is_end_of_summer(date.month + port.town.months_away)
+fn is_last_chance(company: Company, town: Town, date: Date) -> Bool {
+  (market, arrival) = (company.port(town).market, date.month + town.months_away)
+  if town == :boston or market.demand == 0 or market.had_ice_this_summer { return false }
+  if arrival >= last_month or not town.is_end_of_summer(arrival) { return false }
+
+  // Ice that's in store or on its way counts only if it lasts into the summer.
+  var trial = copy company
+  for month in date.month..=arrival {
+    if town.is_summer(month) and not trial.port(town).stack.is_empty() { return false }
+    trial.pass_month(Date { ..date, month })
+  }
+
+  true
 }
