@@ -1,4 +1,6 @@
 import test_tabs { BrowserTab, css, open_tab }
+import ../helpers { open_game }
+import ../rules/merchant { played }
 
 with test_tabs
 
@@ -57,4 +59,12 @@ test "building in one port leaves the others as they were" {
   expect store(tab)[0] == "0 tons of 144" and tab.is_disabled("Build a 405-ton icehouse $900")
   tab.click("Boston")
   expect store(tab)[0] == "100 tons of 405" and tab.value("Length") == "5"
+}
+
+test "once a mild year's summer is over, a port quotes the next one's price" {
+  // This is October 1809, when a cargo for Calcutta would be sold in 1810.
+  tab = open_game(played(45))
+  tab.click("Calcutta")
+  expect tab.texts(css("#outlook"))
+    == ["There's no ice here. At the height of summer, a fair price is $80 a ton."]
 }
