@@ -8,6 +8,7 @@ import ./company {
 import ./news { News }
 import ./orders { Order, crew_wages }
 import ./port { Outcome }
+import ./ship { Landing, Ship }
 import ./town { Town }
 
 // The books at the close of a month. All but `remaining` and `demands` are totals since the start.
@@ -148,6 +149,14 @@ pub fn Game.pass_month(edit self) {
 
 // What this month will do in a port, once any ships with standing orders have loaded.
 pub fn Game.forecast(self, town: Town) -> Outcome { @after_loading().port(town).forecast(@date()) }
+
+// The fair price at the height of the town's coming summer.
+pub fn Game.best_price(self, town: Town) -> Int { town.best_price(@date().winter) }
+
+// How a docked ship's planned voyage would end, if it began now.
+pub fn Game.trial_voyage(self, ship: Ship) -> Landing {
+  ship.trial_voyage(@company.port(:boston).stack, @date())
+}
 
 // The company once its ships on Repeat have sailed, which is how the month's weather finds it.
 fn Game.after_loading(self) -> Company {

@@ -64,10 +64,40 @@ test "a voyage lands just what the player was told it would, in any port and any
   plan = Plan { to: Town.all[each(1..7)], tons: 60, sawdust: :buried }
   sawdust: List<Order> = List.filled(3, :add_sawdust(:boston))
   var game = after(sawdust + [:cut(16), :set_plan(0, plan)], each(0..=12 - plan.to.months_away))
-  promised = game.company.ships[0].trial_voyage(game.company.port(:boston).stack, game.date())
+  promised = game.trial_voyage(game.company.ships[0])
   game.carry_out(:sail(0))
   for _ in 0..plan.to.months_away { game.pass_month() }
   expect promised.landed > 0 and game.company.ships[0].landings == [promised]
+}
+
+test "a voyage into a new year lands what was promised, or no less if the winter is hard" {
+  (this_winter, next_winter) = (Winter.all[each(0..3)], Winter.all[each(0..3)])
+  plan = Plan { to: each(Town.martinique, Town.calcutta), tons: 60, sawdust: :buried }
+  sawdust: List<Order> = List.filled(3, :add_sawdust(:boston))
+  var game = after(sawdust + [:cut(16), :set_plan(0, plan)], each(13 - plan.to.months_away..12))
+  game.winters[0] = this_winter
+  game.winters[1] = next_winter
+  promised = game.trial_voyage(game.company.ships[0]).landed
+  game.carry_out(:sail(0))
+  for _ in 0..plan.to.months_away { game.pass_month() }
+  landed = game.company.ships[0].landings[0].landed
+  expect promised > 0
+  if next_winter == :hard { expect landed >= promised } else { expect landed == promised }
+}
+
+test "the price that's quoted is the coming summer's, as far as the almanac has told" (seed: Int) {
+  var game = Game(seed)
+  for month in 0..108 {
+    for town in Town.all {
+      var height = month
+      while not town.is_end_of_summer(height) { height += 1 }
+      is_known = height / 12 == month / 12 or month % 12 >= 8
+      winter = if is_known { game.winters[height / 12] } else { :fair }
+      expect game.best_price(town) == town.fair_price(Date { month: height, winter })
+    }
+
+    game.pass_month()
+  }
 }
 
 test "the news follows one cargo from samples to a broken habit" {

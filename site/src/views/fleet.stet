@@ -107,7 +107,7 @@ fn whereabouts(ship: Ship) -> Text {
 
 fn prospects(ship: Ship) -> Text {
   store = session.company.port(:boston).stack
-  trial = ship.trial_voyage(store, session.date)
+  trial = session.game.trial_voyage(ship)
   if trial.loaded == 0 { return "In Boston, with no ice to load." }
   if ship.plan.repeats and ship.pounds_to_load() > store.pounds() {
     return "In Boston, waiting for a whole cargo. She could take {tons(trial.loaded)} now."

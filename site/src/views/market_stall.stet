@@ -20,7 +20,7 @@ fn outlook(port: Port, date: Date) -> Text {
   }
 
   if port.stack.is_empty() {
-    best = dollars(port.town.best_price(date.winter))
+    best = dollars(session.game.best_price(port.town))
     return "There's no ice here. At the height of summer, a fair price is {best} a ton."
   }
 
