@@ -151,11 +151,14 @@ pub fn Game.pass_month(edit self) {
 pub fn Game.forecast(self, town: Town) -> Outcome { @after_loading().port(town).forecast(@date()) }
 
 // The fair price at the height of the town's coming summer.
-pub fn Game.best_price(self, town: Town) -> Int { town.best_price(@date().winter) }
+pub fn Game.best_price(self, town: Town) -> Int {
+  is_past = @month() % 12 > town.hottest_month()
+  town.best_price(if is_past { @expected_winter() } else { @date().winter })
+}
 
 // How a docked ship's planned voyage would end, if it began now.
 pub fn Game.trial_voyage(self, ship: Ship) -> Landing {
-  ship.trial_voyage(@company.port(:boston).stack, @date())
+  ship.trial_voyage(@company.port(:boston).stack, @date(), @expected_winter())
 }
 
 // The company once its ships on Repeat have sailed, which is how the month's weather finds it.
@@ -197,6 +200,11 @@ const almanac_month = 8
 
 pub fn Game.expects_mild_winter(self) -> Bool {
   @month() % 12 >= almanac_month and @winters.get(@month() / 12 + 1) == :mild
+}
+
+// A forecast that looks past December knows only what the almanac has told.
+fn Game.expected_winter(self) -> Winter {
+  if @expects_mild_winter() { :mild } else { :fair }
 }
 
 // The books as they stand now.

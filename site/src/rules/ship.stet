@@ -1,6 +1,6 @@
 // Ships, and the voyages on which their cargoes shrink.
 import json { Json }
-import ./calendar { Date }
+import ./calendar { Date, Winter }
 import ./melting { Pounds, Sawdust }
 import ./room { Room }
 import ./stack { Stack, block_pounds }
@@ -153,13 +153,13 @@ pub fn Ship.after_month(take self, date: Date) -> Ship {
   self
 }
 
-// How the planned voyage would end if it began now. It can't know next year's winter, and takes it
-// to be like this one.
-pub fn Ship.trial_voyage(self, take store: Stack, date: Date) -> Landing {
+// How the planned voyage would end if it began now.
+pub fn Ship.trial_voyage(self, take store: Stack, date: Date, next_winter: Winter) -> Landing {
   var trial = copy self
   trial.load_and_sail(edit store)
-  for passed in 0..@plan.to.months_away {
-    _ = trial.pass_month(Date { ..date, month: (date.month + passed) % 12 })
+  for month in date.month..date.month + @plan.to.months_away {
+    winter = if month / 12 == date.month / 12 { date.winter } else { next_winter }
+    _ = trial.pass_month(Date { month: month % 12, winter })
   }
 
   trial.landings.last() else panic("a voyage ends with a landing")

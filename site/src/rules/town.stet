@@ -61,7 +61,11 @@ pub fn Town.fair_price(self, date: Date) -> Int {
   @worth * (@degrees(date) - 50) * date.winter.price_percent / (40 * 100)
 }
 
+pub fn Town.hottest_month(self) -> Month {
+  if self == :rio { 1 } else { 7 }
+}
+
 // The fair price in the town's hottest month.
 pub fn Town.best_price(self, winter: Winter) -> Int {
-  @fair_price(Date { month: if self == :rio { 1 } else { 7 }, winter })
+  @fair_price(Date { month: @hottest_month(), winter })
 }
