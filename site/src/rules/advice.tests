@@ -1,3 +1,4 @@
+import json
 import ./market { Pricing }
 import ./orders { Order }
 import ./room { Footprint }
@@ -64,4 +65,10 @@ test "the clerk suggests samples once a habit is broken, and a price once it's t
   game.carry_out(:set_pricing(:boston, pricing))
   for _ in 0..8 { game.pass_month() }
   expect advice_for(game) == advice
+}
+
+test "the clerk doesn't urge a new ship in the game's last month" {
+  var game = json.decode<Game>(json.encode(Game(1)).replace(`"cash":800`, `"cash":100500`))
+  for _ in 0..119 { game.pass_month() }
+  expect advice_for(game) == :let_time_pass
 }

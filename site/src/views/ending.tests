@@ -33,3 +33,16 @@ test "spending everything on ships is ruin, which can be undone" {
   tab.click("Undo")
   expect not tab.is_visible("Ruined") and figures(tab)[1] == "$400"
 }
+
+test "ice that's left when the books close isn't said to be about to sell" {
+  var game = Game(1)
+  for _ in 0..108 { game.pass_month() }
+  game.carry_out(:cut(16))
+  for _ in 0..3 { game.carry_out(:add_sawdust(:boston)) }
+  for _ in 108..119 { game.pass_month() }
+  game.carry_out(:sail(0))
+  game.pass_month()
+  tab = open_game(game)
+  tab.click("Havana")
+  expect tab.texts(css("#outlook")) == ["The books are closed."]
+}
