@@ -18,6 +18,13 @@ pub type Advice =
   | let_time_pass
 
 pub fn advice_for(game: Game) -> Advice {
+  // He never has you pay for anything unless there's a later month in which it could help a sale.
+  claim match result {
+    :sail(ship) => game.month() + game.company.ships[ship].plan.to.months_away < 120
+    :cut_ice | :add_sawdust(_) | :build_shed(_) | :expand => game.month() + 1 < 120
+    else => true
+  }
+
   store = game.company.port(:boston).stack
   is_low = game.company.crews_out == 0 and store.pounds() * 3 < store.space()
   if is_low and game.refusal(:cut(1)) is none { return :cut_ice }
