@@ -1,4 +1,5 @@
 // The clerk's one piece of advice, which teaches the game as it's played.
+import ./calendar { last_month }
 import ./game { Game }
 import ./port { Port }
 import ./stack { block_pounds }
@@ -25,6 +26,8 @@ pub fn advice_for(game: Game) -> Advice {
     else => true
   }
 
+  months_to_come = last_month - game.month() - 1
+  if months_to_come <= 0 { return :let_time_pass }
   store = game.company.port(:boston).stack
   is_low = game.company.crews_out == 0 and store.pounds() * 3 < store.space()
   if is_low and game.refusal(:cut(1)) is none { return :cut_ice }
@@ -34,7 +37,8 @@ pub fn advice_for(game: Game) -> Advice {
   }
 
   for i, ship in game.company.ships {
-    if not ship.plan.repeats and game.refusal(:sail(i)) is none { return :sail(i) }
+    if ship.plan.repeats or ship.plan.to.months_away > months_to_come { continue }
+    if game.refusal(:sail(i)) is none { return :sail(i) }
   }
 
   if game.refusal(:buy_ship(:brig)) is none and game.company.ships.size < 3 { return :expand }

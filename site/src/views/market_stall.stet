@@ -14,6 +14,7 @@ table effect(pricing: Pricing) -> Str {
 }
 
 fn outlook(port: Port, date: Date) -> Text {
+  if session.game.is_over() { return "The books are closed." }
   outcome = session.forecast
   if outcome.sold > 0 {
     return "This month, {tons(outcome.sold)} will sell for {dollars(outcome.takings)}."
