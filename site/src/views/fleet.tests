@@ -76,3 +76,11 @@ test "a cargo on the chart sinks as it melts" {
   expect color_at(tab, "#chart", (x, deck - 9.5)) == blue
   expect color_at(tab, "#chart", (x, deck - 5.5)) == white
 }
+
+test "Repeat explains itself to the keyboard" {
+  tab = open_tab("/")
+  tab.set_frame_rate(2)
+  tab.press_in("Packing", "tab")
+  wait(1s)
+  expect tab.is_visible("Sails as each month ends, if she's home and there's a whole cargo.")
+}

@@ -67,3 +67,16 @@ test "a block is let go if the stack changes while it's being carried" {
   tab.pointer_up()
   expect faces(tab) == "110"
 }
+
+fn carry_by_keys(tab: BrowserTab, keys: [Text]) {
+  tab.press("enter")
+  for key in keys { tab.press(key) }
+  tab.press("enter")
+}
+
+test "the keyboard moves a block just as a drag does" {
+  tab = with_cube()
+  tab.focus(css("#yard"))
+  carry_by_keys(tab, List.filled(4, "right") + List.filled(4, "down"))
+  expect faces(tab) == "114"
+}
