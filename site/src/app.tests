@@ -69,3 +69,9 @@ test "a shortcut that's held down does to the game just what one press does" {
   for _ in 0..2 { tab.key_repeat(key) }
   expect after_one_press != before and figures(tab) == after_one_press
 }
+
+test "every tooltip is on a control that takes the focus" {
+  tab = open_game(played(13))
+  expect tab.count(css("[data-tip]")) > 5
+  expect tab.count(css("[data-tip]:not(button, input, select, label:has([data-tip]))")) == 0
+}
