@@ -89,6 +89,7 @@ button.icy .cost { color: #7a4a00 }
 
 .at-sea { display: grid; grid-template-columns: minmax(0, 1fr); gap: 12px }
 #yard { touch-action: none }
+#yard:focus-visible { outline: 2px solid var(--amber); outline-offset: -2px }
 .over-town { cursor: pointer }
 
 .berth { display: grid; gap: 6px; padding: 10px 14px }

@@ -1,15 +1,14 @@
-// Draws what the pointer is doing to a stack: looking at a pile, or carrying a block.
+// Draws what the player is doing to a stack: looking at a pile, or carrying a block.
 import ../rules/stack { Stack }
 import ../words { tons }
 import ./ice { draw_block, ice_shades }
 import ./isometric { Camera, in_blocks, yard_height, yard_width }
 import ./pen { Pen, amber, ice_white, ink }
 
-pub fn draw_pointed_pile(pen: Pen, stack: Stack, square: Int) {
-  if stack.piles[square] == 0 { return }
+pub fn draw_pointed_pile(pen: Pen, stack: Stack, square: Int, hint: Str) {
   mark_top(pen, stack, square, amber)
   faces = stack.faces_at(square).with_noun("face", "faces")
-  caption(pen, "{tons(stack.piles[square])}, {faces} exposed. Drag to move a block.")
+  caption(pen, "{tons(stack.piles[square])}, {faces} exposed. {hint}")
 }
 
 pub fn draw_carried_block(pen: Pen, stack: Stack, from: Int, to: Int) {

@@ -7,6 +7,8 @@ import ../session
 import ../words { ship_name, tons }
 import ./order_button { OrderButton }
 
+const repeat_tip = "Sails as each month ends, if she's home and there's a whole cargo."
+
 pub view Fleet() {
   <section class="panel fleet" aria-label="Your ships">
     for index, ship in session.company.ships key index { <Berth index={index} ship={ship}/> }
@@ -73,10 +75,11 @@ view PlanFields(ship: Ship, on.plan: Plan) {
     >
       for sawdust in Sawdust.all { <option value={sawdust.name}>{packing(sawdust)}</option> }
     </select>
-    <label data-tip="Sails as each month ends, if she's home and there's a whole cargo.">
+    <label data-tip={repeat_tip}>
       <input
         type="checkbox"
         role="switch"
+        data-tip={repeat_tip}
         checked={@plan.repeats}
         on.change={on.plan(Plan { ..@plan, repeats: checked })}
       />

@@ -24,7 +24,7 @@ pub view Help(on.close) {
     </p>
     <p>
       <b>"Stack "</b>
-      "with the Length and Width sliders, or drag single blocks. Ice melts by each face that meets the air, so a big stack lasts best, about twice as wide as it's tall. Three layers of sawdust cut the loss to a quarter, and one rots each year."
+      "with the Length and Width sliders, or move single blocks, by dragging or with the arrow keys and Enter. Ice melts by each face that meets the air, so a big stack lasts best, about twice as wide as it's tall. Three layers of sawdust cut the loss to a quarter, and one rots each year."
     </p>
     <p>
       <b>"Ship "</b>

@@ -1,4 +1,4 @@
-// The picture of a port's store, in which blocks can be dragged from pile to pile.
+// The picture of a port's store, in which a drag or the keys move blocks from pile to pile.
 import browser
 import ../pictures/figures { draw_crews }
 import ../pictures/isometric { square_under, yard_height, yard_width }
@@ -12,18 +12,50 @@ import ../words { tons }
 
 pub view YardCanvas(town: Town) {
   var pointer: Point? = none
+  var cursor: (Int, Int)? = none  // Where the arrow keys are on the floor.
   var lifted: Int? = none
   live port = session.company.port(town)
-  live pointed = if @pointer is some(point) { square_under(@port.stack, point) } else { none }
+  live pointed = match (@cursor, @pointer) {
+    (some((x, y)), _) => @port.stack.room.square_at(x, y)
+    (none, some(point)) => square_under(@port.stack, point)
+    (none, none) => none
+  }
 
   fn follow(event: PointerEvent) {
+    @cursor = none
     @pointer = (event.x * yard_width / event.width, event.y * yard_height / event.height)
   }
 
-  fn lift(event: PointerEvent) {
-    follow(event)
+  // The cursor starts in the middle of the floor.
+  fn move_cursor(along: Int, across: Int) {
+    room = @port.stack.room
+    (x, y) = @cursor else (room.length / 2, room.width / 2)
+    @cursor = ((x + along).clamp(0, room.length - 1), (y + across).clamp(0, room.width - 1))
+  }
+
+  fn press(event: KeyEvent) {
+    if event.ctrl or event.alt or event.meta { return }
+    match event.key {
+      "ArrowLeft" => move_cursor(-1, 0)
+      "ArrowRight" => move_cursor(1, 0)
+      "ArrowUp" => move_cursor(0, -1)
+      "ArrowDown" => move_cursor(0, 1)
+      "Enter" | " " => if @lifted is none { lift() } else { set_down() }
+      "Escape" => @lifted = none
+      else => return
+    }
+
+    event.prevent_default()
+  }
+
+  fn leave() {
+    @cursor = none
+    @lifted = none
+  }
+
+  fn lift() {
     square = @pointed else return
-    if event.button == 0 and @port.stack.piles[square] > 0 { @lifted = square }
+    if @port.stack.piles[square] > 0 { @lifted = square }
   }
 
   fn set_down() {
@@ -46,8 +78,16 @@ pub view YardCanvas(town: Town) {
     if session.game.is_over() { return }
     if @lifted is some(from) and from != square {
       draw_carried_block(pen, @port.stack, from, square)
-    } else {
-      draw_pointed_pile(pen, @port.stack, square)
+    } else if @cursor is not none {
+      hint = if @lifted is none {
+        "Arrows choose a pile, and Enter lifts a block."
+      } else {
+        "Arrows carry the block, and Enter sets it down."
+      }
+
+      draw_pointed_pile(pen, @port.stack, square, hint)
+    } else if @port.stack.piles[square] > 0 {
+      draw_pointed_pile(pen, @port.stack, square, "Drag to move a block.")
     }
   }
 
@@ -64,9 +104,16 @@ pub view YardCanvas(town: Town) {
     id="yard"
     width={yard_width * sharpness}
     height={yard_height * sharpness}
-    role="img"
+    role="application"
     aria-label="The {@port.building.label} in {town.label}, with {tons(@port.stack.pounds())} of ice"
-    on.pointerdown={lift(event)}
+    tabindex="0"
+    on.keyup={if event.key == "Tab" { move_cursor(0, 0) }}
+    on.blur={leave()}
+    on.keydown={press(event)}
+    on.pointerdown={
+      follow(event)
+      if event.button == 0 { lift() }
+    }
     on.pointermove={follow(event)}
     on.pointerup={set_down()}
     on.pointercancel={@lifted = none}

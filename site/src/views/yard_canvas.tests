@@ -76,7 +76,25 @@ fn carry_by_keys(tab: BrowserTab, keys: [Text]) {
 
 test "the keyboard moves a block just as a drag does" {
   tab = with_cube()
-  tab.focus(css("#yard"))
+  tab.press_in("Crews", "shift+tab")
   carry_by_keys(tab, List.filled(4, "right") + List.filled(4, "down"))
   expect faces(tab) == "114"
+}
+
+test "the keys stop at the floor's edge, and Escape puts a block back" {
+  tab = with_cube()
+  tab.press_in("Crews", "shift+tab")
+  for key in ["enter", "up", "escape", "enter", "escape", "down"] { tab.press(key) }
+  expect faces(tab) == "105"
+
+  // One square in from the edge, the block stands against the stack and hides two faces.
+  carry_by_keys(tab, List.filled(6, "left") + ["right"])
+  expect faces(tab) == "112"
+}
+
+test "a block is let go if months melt it while the keys carry it" {
+  tab = with_cube()
+  tab.press_in("Crews", "shift+tab")
+  carry_by_keys(tab, ["right", "n", "n", "n"])
+  expect faces(tab) == "105"
 }
