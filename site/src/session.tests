@@ -167,3 +167,12 @@ test "Undo retraces the controls that were used, one at a time" {
     expect values(tab) == earlier
   }
 }
+
+test "a damaged save is set aside, and the player is told" {
+  notice = "Your saved game couldn't be read, so this is a new one."
+  text = json.encode(played(3))
+  tab = open_saved(text.replace(`"demands":[12000,0,0,0,0,0,0]`, `"demands":[]`))
+  expect figures(tab) == opening and tab.is_visible(notice)
+  tab.click("Next month")
+  expect not tab.is_visible(notice) and tab.stored(:local, "game.unread") is not none
+}
