@@ -11,6 +11,7 @@ const running_month = 1s
 live saved = storage.slot("game", Game(0), on.outside_change: follow_other_tab())
 
 pub var game: Game = @saved.found else new_game()
+pub live has_lost_save = @saved.is_unreadable and @game.month() == 0
 pub live company = @game.company
 pub live date = @game.date()
 

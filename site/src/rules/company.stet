@@ -23,6 +23,7 @@ pub type Company {
   claim @cut == @ports.sum(port => port.market.bought) + @melted + ice_held(@ports, @ships)
   claim @ports.size == Town.all.size and @ships.size <= max_ships
   claim every i, port in @ports { Int(port.town) == i }
+  claim every port in @ports { port.stack.room == port.building.room }
 
 pub Company is Json
 

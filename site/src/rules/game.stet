@@ -30,6 +30,8 @@ pub type Game {
   pub readonly news: List<News>,
 }
   claim @winters.size == years and @books.size <= last_month
+  claim every entry in @books { entry.demands.size == Town.all.size }
+  claim every item in @news { item.fits_a_fleet_of(@company.ships.size) }
 
 pub Game is Json
 
@@ -177,6 +179,7 @@ fn Game.repeat_voyages(edit self) -> List<News> {
   claim every i, before in old @company.ports { has_same_ice_if_abroad(before, @company.ports[i]) }
   claim every i, before in old @company.ships { is_untouched_if_away(before, @company.ships[i]) }
   claim @ice() == (old self).ice()
+  claim every item in result { item.fits_a_fleet_of(@company.ships.size) }
 
   var delays = List<News>()
   for i in 0..@company.ships.size {

@@ -27,8 +27,18 @@ pub fn News.is_urgent(self) -> Bool {
   }
 }
 
+// Whether any ship that it names is one of that many.
+pub fn News.fits_a_fleet_of(self, ships: Int) -> Bool {
+  match self {
+    :landed(ship, _) | :awaits_orders(ship) | :unpaid(ship) => 0 <= ship < ships
+    else => true
+  }
+}
+
 // What has changed over a month, as told on the date that follows it.
 pub fn between(before: Company, after: Company, date: Date) -> List<News> {
+  claim every item in result { item.fits_a_fleet_of(after.ships.size) }
+
   var news = List<News>()
   for i, ship in after.ships {
     for landing in ship.landings[before.ships[i].landings.size..] { news.push(:landed(i, landing)) }

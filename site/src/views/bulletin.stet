@@ -8,7 +8,9 @@ import ./ending { kings_fortune }
 pub view Bulletin() {
   <div class="bulletin">
     <p class="news" role="status" tabindex="0">
-      if session.date.month == 0 {
+      if session.has_lost_save {
+        <span class="urgent">"Your saved game couldn't be read, so this is a new one. "</span>
+      } else if session.date.month == 0 {
         <span>
           "You have ten years to make {dollars(kings_fortune)}, by selling ice to hot towns that have never wanted it. "
         </span>
