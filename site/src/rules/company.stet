@@ -51,6 +51,7 @@ pub fn Company.carry_out(edit self, order: Order, date: Date) {
   claim fails == (order.refusal(old self, date) is not none)
   claim if fails { identical(self, old self) } else { @cash == old @cash - order.cost(old self) }
   claim @cash <= old @cash
+  claim if succeeds { is_delivered(order, old self, self) }
 
   // Ice comes only from the pond, in winter, and no order melts any.
   claim @cut == old @cut or (order is :cut(_) and date.is_cutting_season())
@@ -77,6 +78,24 @@ pub fn Company.carry_out(edit self, order: Order, date: Date) {
     :sail(ship) => @ships[ship].load_and_sail(edit @ports[Int(Town.boston)].stack)
     :recall(ship) => @ships[ship].turn_for_home()
   }
+}
+
+// You get the ship, building, sawdust or price that you ordered, and no other order changes them.
+pub spec fn is_delivered(order: Order, before: Company, after: Company) -> Bool {
+  new_rigs = if order is :buy_ship(rig) { [rig] } else { [] }
+  after.ships.map(ship => ship.rig) == before.ships.map(ship => ship.rig) + new_rigs
+    and every i, port in before.ports { is_fitted_as_ordered(order, port, after.ports[i]) }
+}
+
+spec fn is_fitted_as_ordered(order: Order, before: Port, after: Port) -> Bool {
+  town = before.town
+  Int(after.building) == Int(before.building) + (if order == :build(town) { 1 } else { 0 })
+    and after.sawdust.layers
+      == before.sawdust.layers + (if order == :add_sawdust(town) { 1 } else { 0 })
+    and after.market.pricing == match order {
+      :set_pricing(named, pricing) if named == town => pricing
+      else => before.market.pricing
+    }
 }
 
 // Nothing about the market has changed but the price that's asked.

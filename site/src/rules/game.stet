@@ -2,12 +2,12 @@
 import json { Json }
 import ./calendar { Date, Month, Winter, draw_winters, last_month, years }
 import ./company {
-  Company, has_same_custom, has_same_ice_if_abroad, ice_held, is_earned, is_port_after_landings,
-  is_ship_after_landings, is_untouched_if_away,
+  Company, has_same_custom, has_same_ice_if_abroad, ice_held, is_delivered, is_earned,
+  is_port_after_landings, is_ship_after_landings, is_untouched_if_away,
 }
 import ./news { News }
 import ./orders { Order, crew_wages }
-import ./port { Outcome }
+import ./port { Outcome, Port }
 import ./ship { Landing, Ship }
 import ./town { Town }
 
@@ -72,7 +72,12 @@ pub fn Game.is_ruined(self) -> Bool {
   @company.cash < crew_wages and @company.remaining() == 0
 }
 
-pub fn Game.is_over(self) -> Bool { @month() == last_month or @is_ruined() }
+pub fn Game.is_over(self) -> Bool {
+  // The claims about a month say nothing of a game that's over, so it mustn't be over too soon.
+  claim result == (@books.size == 120 or (@company.cash < 25 and @ice() == 0))
+
+  @month() == last_month or @is_ruined()
+}
 
 pub fn Game.refusal(self, order: Order) -> orders.Refusal? {
   if @is_over() { :game_is_over } else { order.refusal(@company, @date()) }
@@ -88,6 +93,7 @@ pub fn Game.carry_out(edit self, order: Order) {
   }
 
   claim @company.cash <= old @company.cash
+  claim if succeeds { is_delivered(order, old @company, @company) }
 
   // Only an order to cut, in January or February, changes how much ice there is.
   claim @ice() == (old self).ice() or (order is :cut(_) and @month() % 12 <= 1)
@@ -179,6 +185,10 @@ fn Game.repeat_voyages(edit self) -> List<News> {
   claim every i, before in old @company.ports { has_same_ice_if_abroad(before, @company.ports[i]) }
   claim every i, before in old @company.ships { is_untouched_if_away(before, @company.ships[i]) }
   claim @ice() == (old self).ice()
+  claim every i, before in old @company.ports {
+    @company.ports[i] == Port { ..before, stack: @company.ports[i].stack }
+  }
+
   claim every item in result { item.fits_a_fleet_of(@company.ships.size) }
 
   var delays = List<News>()
