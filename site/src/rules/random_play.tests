@@ -110,21 +110,27 @@ test "the clerk never advises an order that would be refused" (seed: Int) {
   })
 }
 
-// Whether the town loses its habit in those months, if its stall is open but no more ships sail.
+// Whether the town loses its habit in those months, if its stall opens for the summer but no more
+// ships sail. A company that's ruined meanwhile has no ice to save it with.
 fn is_lost_unless_a_ship_sails(take game: Game, town: Town, months: Int) -> Bool {
-  if game.is_over() or game.company.port(town).market.demand == 0 { return false }
-  game.carry_out(:set_pricing(town, :fair))
-  for i, ship in copy game.company.ships {
-    game.carry_out(:set_plan(i, Plan { ..ship.plan, repeats: false }))
+  if game.month() + months > 120 or game.company.port(town).market.demand == 0 { return false }
+  for _ in 0..months {
+    if game.is_ruined() {
+      return not game.company.port(town).market.had_ice_this_summer
+    }
+
+    if town.is_summer(game.month()) { game.carry_out(:set_pricing(town, :fair)) }
+    for i, ship in copy game.company.ships {
+      game.carry_out(:set_plan(i, Plan { ..ship.plan, repeats: false }))
+    }
+
+    game.pass_month()
   }
 
-  for _ in 0..months { game.pass_month() }
   game.company.port(town).market.demand == 0
 }
 
-test "the last month in which a ship could save a habit has a warning, and no other does" (
-  seed: Int,
-) {
+fn check_warnings(seed: Int) {
   each_month(seed, (_, game) => {
     for town in Town.all[1..] {
       is_last_chance = town.is_end_of_summer(game.month() + town.months_away)
@@ -132,6 +138,17 @@ test "the last month in which a ship could save a habit has a warning, and no ot
       expect game.news.has(:habit_at_risk(town)) == is_last_chance
     }
   })
+}
+
+test "the last month in which a ship could save a habit has a warning, and no other does" (
+  seed: Int,
+) {
+  set_time_limit(120s)
+  check_warnings(seed)
+}
+
+test "there's a warning when it's the spring's samples that will use up Calcutta's ice" {
+  check_warnings(7220920544113137)
 }
 
 test "a game reads back just as it was saved" (seed: Int) {
