@@ -1,6 +1,7 @@
 import test_tabs { BrowserTab, css, open_tab, wait }
-import ../helpers { blue, color_at, open_bare_voyage, white }
+import ../helpers { blue, color_at, open_bare_voyage, open_game, white }
 import ../pictures/geography { along_lane }
+import ../rules/game { Game }
 
 with test_tabs
 
@@ -83,4 +84,14 @@ test "Repeat explains itself to the keyboard" {
   tab.press_in("Packing", "tab")
   wait(1s)
   expect tab.is_visible("Sails as each month ends, if she's home and there's a whole cargo.")
+}
+
+test "a fare charges for sawdust for the 20 tons that sail, and not the 60 that were planned" {
+  tab = open_game(Game(1))
+  tab.type("Crews", "1")
+  tab.click("Cut 20 tons $25")
+  tab.type("Packing", "Buried in sawdust")
+  expect tab.value("Cargo") == "60"
+  tab.click("Sail $62")
+  expect tab.texts(css("#cash")) == ["$713"]
 }
