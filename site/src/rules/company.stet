@@ -52,6 +52,7 @@ pub fn Company.carry_out(edit self, order: Order, date: Date) {
   claim if fails { identical(self, old self) } else { @cash == old @cash - order.cost(old self) }
   claim @cash <= old @cash
   claim if succeeds { is_delivered(order, old self, self) }
+  claim if succeeds and order is :sail(_) { has_paid_just_the_fares(old self, self) }
 
   // Ice comes only from the pond, in winter, and no order melts any.
   claim @cut == old @cut or (order is :cut(_) and date.is_cutting_season())
@@ -98,6 +99,12 @@ spec fn is_fitted_as_ordered(order: Order, before: Port, after: Port) -> Bool {
     }
 }
 
+// The cash has fallen by just what's due for the ships that have sailed meanwhile.
+pub spec fn has_paid_just_the_fares(before: Company, after: Company) -> Bool {
+  before.cash - after.cash
+    == after.ships.sum(ship => ship.fare_due()) - before.ships.sum(ship => ship.fare_due())
+}
+
 // Nothing about the market has changed but the price that's asked.
 pub spec fn has_same_custom(before: Port, after: Port) -> Bool {
   after.market.demand == before.market.demand
@@ -125,6 +132,7 @@ fn Company.cut_ice(edit self, crews: Int, date: Date) {
 
 pub fn Company.pass_month(edit self, date: Date) {
   claim @cut == old @cut and @ships.size == old @ships.size
+  claim @cash - old @cash == @takings - old @takings
 
   // Each port trades and melts once, and each ship melts and moves once, before any ice is landed.
   claim every i, port in old @ports {

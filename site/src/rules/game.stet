@@ -2,8 +2,8 @@
 import json { Json }
 import ./calendar { Date, Month, Winter, draw_winters, last_month, years }
 import ./company {
-  Company, has_same_custom, has_same_ice_if_abroad, ice_held, is_delivered, is_earned,
-  is_port_after_landings, is_ship_after_landings, is_untouched_if_away,
+  Company, has_paid_just_the_fares, has_same_custom, has_same_ice_if_abroad, ice_held, is_delivered,
+  is_earned, is_port_after_landings, is_ship_after_landings, is_untouched_if_away,
 }
 import ./news { News }
 import ./orders { Order, crew_wages }
@@ -94,6 +94,7 @@ pub fn Game.carry_out(edit self, order: Order) {
 
   claim @company.cash <= old @company.cash
   claim if succeeds { is_delivered(order, old @company, @company) }
+  claim if succeeds and order is :sail(_) { has_paid_just_the_fares(old @company, @company) }
 
   // Only an order to cut, in January or February, changes how much ice there is.
   claim @ice() == (old self).ice() or (order is :cut(_) and @month() % 12 <= 1)
@@ -143,6 +144,12 @@ pub fn Game.pass_month(edit self) {
     }
   }
 
+  // The month's takings come in, and nothing goes out but the fares of the ships on Repeat.
+  claim has_paid_just_the_fares(old @company, loaded)
+  claim if not (old self).is_over() {
+    @company.cash - loaded.cash == @company.takings - loaded.takings
+  }
+
   if @is_over() { return }
   before = copy @company
   delays = @repeat_voyages()
@@ -184,7 +191,7 @@ fn Game.repeat_voyages(edit self) -> List<News> {
   claim every i, before in old @company.ports { has_same_custom(before, @company.ports[i]) }
   claim every i, before in old @company.ports { has_same_ice_if_abroad(before, @company.ports[i]) }
   claim every i, before in old @company.ships { is_untouched_if_away(before, @company.ships[i]) }
-  claim @ice() == (old self).ice()
+  claim @ice() == (old self).ice() and has_paid_just_the_fares(old @company, @company)
   claim every i, before in old @company.ports {
     @company.ports[i] == Port { ..before, stack: @company.ports[i].stack }
   }

@@ -66,6 +66,12 @@ pub fn Ship.fare(self) -> Int {
   2 * @plan.to.months_away * @rig.wages + @plan.sawdust.layers * tons.ceil_div(6)
 }
 
+// What her voyage should have cost, judged by the ice that's aboard. It's nothing until she sails.
+pub spec fn Ship.fare_due(self) -> Int {
+  if @leg == :docked { return 0 }
+  2 * @voyage.to.months_away * @rig.wages + @voyage.sawdust.layers * @hold.weight().ceil_div(12_000)
+}
+
 // The ice that the plan needs, beyond any that's still aboard.
 pub fn Ship.pounds_to_load(self) -> Pounds { max(0, @plan.tons * block_pounds - @hold.pounds()) }
 
