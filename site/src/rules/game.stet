@@ -145,9 +145,9 @@ pub fn Game.pass_month(edit self) {
   }
 
   // The month's takings come in, and nothing goes out but the fares of the ships on Repeat.
-  claim has_paid_just_the_fares(old @company, loaded)
   claim if not (old self).is_over() {
-    @company.cash - loaded.cash == @company.takings - loaded.takings
+    has_paid_just_the_fares(old @company, loaded)
+      and @company.cash - loaded.cash == @company.takings - old @company.takings
   }
 
   if @is_over() { return }

@@ -38,12 +38,12 @@ test "a company isn't ruined while its only ice is at sea" {
 }
 
 test "a company with no ice goes on with one crew's wages, but not with a dollar less" {
-  // Its one cargo melts away unsold. Dusting 42 tons costs $7, and dusting 48 costs $8.
-  (tons, cash, is_ruined) = each((Tons(42), 25, false), (Tons(48), 24, true))
-  var orders: List<Order> = [:cut(1), :build(:havana), :build(:rio), :add_sawdust(:havana)]
-  for _ in 0..3 { orders.push(:add_sawdust(:boston)) }
+  // All its ice melts away unsold. Dusting 12 tons costs $2, and dusting 18 costs $3.
+  (tons, cash, is_ruined) = each((Tons(12), 25, false), (Tons(18), 24, true))
+  var orders: List<Order> = [:cut(3), :build(:havana), :build(:rio), :set_pricing(:boston, :closed)]
+  for _ in 0..2 { orders += [:add_sawdust(:havana), :add_sawdust(:rio)] }
   orders += [:set_plan(0, Plan { to: :calcutta, tons, sawdust: :dusted }), :sail(0)]
-  game = after(orders + [:set_pricing(:calcutta, :closed)], 6)
+  game = after(orders + [:set_pricing(:calcutta, :closed)], 7)
   expect (game.company.cash, game.company.remaining(), game.is_ruined()) == (cash, 0, is_ruined)
 }
 

@@ -51,7 +51,7 @@ pub fn Order.cost(self, company: Company) -> Int {
     :add_sawdust(town) => company.port(town).cost_of_sawdust()
     :build(town) => company.port(town).building.next()?.cost else 0
     :buy_ship(rig) => rig.cost
-    :sail(ship) => company.ships[ship].fare()
+    :sail(ship) => company.ships[ship].fare(company.port(:boston).stack)
     :restack(_, _) | :move_block(_, _, _) | :set_pricing(_, _) | :set_plan(_, _) | :recall(_) => 0
   }
 }

@@ -73,7 +73,7 @@ test "each town buys what its forecast said, and the cash is the takings less th
     for i, ship in before.company.ships {
       if ship.leg == :docked and after.company.ships[i].leg != :docked {
         expect ship.plan.repeats and after.company.ships[i].loaded >= ship.plan.tons * 2000
-        fares += ship.fare()
+        fares += Order.sail(i).cost(before.company)
       }
     }
 

@@ -60,13 +60,14 @@ pub fn Ship.new(rig: Rig) -> Ship {
   Ship { rig, hold: Stack(rig.room), plan, voyage: plan }
 }
 
-// The wages there and back, and sawdust for the plan's cargo, or for what's aboard if that's more.
-pub fn Ship.fare(self) -> Int {
-  tons = max(@plan.tons, @hold.pounds().ceil_div(block_pounds))
-  2 * @plan.to.months_away * @rig.wages + @plan.sawdust.layers * tons.ceil_div(6)
+// The wages there and back, and sawdust for what's aboard once she has loaded from that store.
+pub fn Ship.fare(self, store: Stack) -> Int {
+  pounds = @hold.pounds() + min(min(@pounds_to_load(), store.pounds()), @hold.space())
+  2 * @plan.to.months_away * @rig.wages + @plan.sawdust.layers * pounds.ceil_div(6 * block_pounds)
 }
 
-// What her voyage should have cost, judged by the ice that's aboard. It's nothing until she sails.
+// What a ship that has just sailed should have paid. A dollar buys a layer of sawdust for each six
+// tons in her hold, or part of six.
 pub spec fn Ship.fare_due(self) -> Int {
   if @leg == :docked { return 0 }
   2 * @voyage.to.months_away * @rig.wages + @voyage.sawdust.layers * @hold.weight().ceil_div(12_000)
@@ -84,9 +85,8 @@ pub fn Ship.load_and_sail(edit self, edit store: Stack) {
   claim @hold.weight() == max(old @hold.weight(), min(@plan.tons * block_pounds, within_reach))
   claim @loaded == @hold.weight() and @voyage == old @plan and @leg == :outbound
 
-  // No ice sails in sawdust that wasn't paid for. A dollar buys a layer for six tons.
-  spec wages = 2 * old @plan.to.months_away * old @rig.wages
-  claim (old @fare() - wages) * 6 * block_pounds >= @voyage.sawdust.layers * @loaded
+  // No ice sails in sawdust that wasn't paid for, and no sawdust is paid for that isn't used.
+  claim (old self).fare(old store) == @fare_due()
 
   store.move_to(edit @hold, @pounds_to_load(), @rig.room.whole_floor())
   @loaded = @hold.pounds()

@@ -1,7 +1,12 @@
-fn sloop_bound_for(to: Destination, tons_in_store: Int) -> Ship {
+fn store_of(pounds: Pounds) -> Stack {
   room = Room { length: 9, width: 9, height: 5 }
-  var store = Stack(room), ship = Ship(:sloop)
-  _ = store.stow(tons_in_store * block_pounds, room.whole_floor())
+  var store = Stack(room)
+  _ = store.stow(pounds, room.whole_floor())
+  store
+}
+
+fn sloop_bound_for(to: Destination, tons_in_store: Int) -> Ship {
+  var store = store_of(tons_in_store * block_pounds), ship = Ship(:sloop)
   ship.plan.to = to
   ship.load_and_sail(edit store)
   ship
@@ -9,7 +14,15 @@ fn sloop_bound_for(to: Destination, tons_in_store: Int) -> Ship {
 
 expect sloop_bound_for(:havana, 100).loaded == 120_000
 expect sloop_bound_for(:havana, 7).loaded == 14_000
-expect sloop_bound_for(:rio, 100).fare() == 6 * 25 + 2 * 10
+expect sloop_bound_for(:rio, 100).fare(store_of(0)) == 6 * 25 + 2 * 10
+
+test "a layer of sawdust costs a dollar for each six tons or part of six, old or newly loaded" {
+  (aboard, in_store, dollars_a_layer) =
+    each((0, 12_000, 1), (0, 12_001, 2), (5000, 7000, 1), (5000, 7001, 2), (5000, 800_000, 10))
+  var ship = Ship(:sloop)
+  _ = ship.hold.stow(aboard, ship.rig.room.whole_floor())
+  expect ship.fare(store_of(in_store)) == 2 * 25 + 2 * dollars_a_layer
+}
 
 test "a cargo shrinks in the air that's halfway to its port" {
   var ship = sloop_bound_for(:havana, 100)

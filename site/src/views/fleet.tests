@@ -9,7 +9,7 @@ fn berths(tab: BrowserTab) -> List<Text> { tab.texts(css(".whereabouts")) }
 
 fn with_ice() -> BrowserTab {
   tab = open_tab("/")
-  expect berths(tab) == ["In Boston, with no ice to load."] and tab.is_disabled("Sail $70")
+  expect berths(tab) == ["In Boston, with no ice to load."] and tab.is_disabled("Sail $50")
   tab.click("Cut 180 tons $225")
   tab
 }
