@@ -1,5 +1,6 @@
 import json
 import ./market { Pricing }
+import ./merchant { planned_in_1815 }
 import ./orders { Order }
 import ./room { Footprint }
 
@@ -71,4 +72,13 @@ test "the clerk doesn't urge a new ship in the game's last month" {
   var game = json.decode<Game>(json.encode(Game(1)).replace(`"cash":800`, `"cash":100500`))
   for _ in 0..119 { game.pass_month() }
   expect advice_for(game) == :let_time_pass
+}
+
+test "the clerk advises sailing for Charleston in October 1815, but not in November" {
+  (month, advice) = each((10, Advice.sail(0)), (11, Advice.let_time_pass))
+  var game = planned_in_1815(month, :charleston, repeats: false)
+
+  // What he has to say about Boston comes first.
+  while order_for(game) is some(order) and order is not :sail(_) { game.carry_out(order) }
+  expect advice_for(game) == advice
 }

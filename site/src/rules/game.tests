@@ -1,4 +1,4 @@
-import ./merchant { played }
+import ./merchant { planned_in_1815, played }
 import ./room { Footprint }
 import ./ship { Plan, Tons }
 
@@ -51,6 +51,29 @@ test "a standing order sails whenever there's a whole cargo and the money for it
   expect after([:cut(7), :set_plan(0, shuttle)], 8).company.ships[0].landings.map(it => it.month)
     == [1, 3]
   expect after([:buy_ship(:sloop), :cut(16), :set_plan(0, shuttle)], 1).news == [:unpaid(0)]
+}
+
+test "Repeat sails in a port's last good month, and stays home for nothing in the next" {
+  (to, month, fare) =
+    each((Town.calcutta, 7, 280), (Town.charleston, 10, 80), (Town.havana, 11, 80))
+  is_late = each(false, true)
+  before = planned_in_1815(if is_late { month + 1 } else { month }, to, repeats: true)
+  var game = copy before
+  game.pass_month()
+  ship = game.company.ships[0]
+  takings = game.company.takings - before.company.takings
+  expect before.company.port(:boston).stack.pounds() >= 60 * 2000
+  expect (ship.leg == :docked) == is_late and ship.plan == before.company.ships[0].plan
+  expect before.company.cash + takings - game.company.cash == if is_late { 0 } else { fare }
+  expect not game.news.has(:unpaid(0))
+}
+
+test "a ship that Repeat has kept home still sails for a nearer port" {
+  var game = planned_in_1815(8, :calcutta, repeats: true)
+  game.pass_month()
+  game.carry_out(:set_plan(0, Plan { ..game.company.ships[0].plan, to: :havana }))
+  game.pass_month()
+  expect game.company.ships[0].landings.map(it => (it.town, it.month)) == [(:havana, 117)]
 }
 
 test "a forecast leaves out the ice that a standing order is about to ship" {

@@ -2,6 +2,7 @@ import test_tabs { BrowserTab, css, open_tab, wait }
 import ../helpers { blue, color_at, open_bare_voyage, open_game, white }
 import ../pictures/geography { along_lane }
 import ../rules/game { Game }
+import ../rules/merchant { planned_in_1815 }
 
 with test_tabs
 
@@ -94,4 +95,18 @@ test "a fare charges for sawdust for the 20 tons that sail, and not the 60 that 
   expect tab.value("Cargo") == "60"
   tab.click("Sail $62")
   expect tab.texts(css("#cash")) == ["$713"]
+}
+
+test "a ship's line says when she'd land too late, and she can still be sailed by hand" {
+  tab = open_game(planned_in_1815(11, :charleston, repeats: false))
+  too_late = "In Boston. She'd land too late to sell anything in Charleston."
+  expect berths(tab) == [too_late]
+  tab.click("Repeat")
+  expect berths(tab) == [too_late]
+  tab.type("Destination", "Havana, 1 month")
+  expect berths(tab)[0].ends_with("would reach Havana.")
+  tab.click("Repeat")
+  tab.type("Destination", "Charleston, 1 month")
+  tab.click("Sail $80")
+  expect berths(tab) == ["1 month from Charleston, with 60 tons aboard."]
 }
