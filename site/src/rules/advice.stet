@@ -19,9 +19,9 @@ pub type Advice =
   | let_time_pass
 
 pub fn advice_for(game: Game) -> Advice {
-  // He never has you pay for anything unless there's a later month in which it could help a sale.
+  // He sends no cargo that's too late to sell, and has you pay for nothing in the last month.
   claim match result {
-    :sail(ship) => game.month() + game.company.ships[ship].plan.to.months_away < 120
+    :sail(ship) => not game.company.ships[ship].plan.is_too_late(game.date())
     :cut_ice | :add_sawdust(_) | :build_shed(_) | :expand => game.month() + 1 < 120
     else => true
   }

@@ -144,6 +144,13 @@ pub fn Game.pass_month(edit self) {
     }
   }
 
+  // A ship whose cargo would be too late to sell stays home, and keeps her plan.
+  claim every i, before in old @company.ships {
+    if before.leg == :docked and before.plan.is_too_late(today) {
+      @company.ships[i].leg == :docked and @company.ships[i].plan == before.plan
+    }
+  }
+
   // The month's takings come in, and nothing goes out but the fares of the ships on Repeat.
   claim if not (old self).is_over() {
     has_paid_just_the_fares(old @company, loaded)

@@ -76,6 +76,15 @@ test "a ship that Repeat has kept home still sails for a nearer port" {
   expect game.company.ships[0].landings.map(it => (it.town, it.month)) == [(:havana, 117)]
 }
 
+test "a voyage is too late just when none of its cargo would be bought" {
+  var game = planned_in_1815(each(6..=12), Town.all[each(1..7)], repeats: false)
+  plan = copy game.company.ships[0].plan
+  is_too_late = plan.is_too_late(game.date())
+  game.carry_out(:sail(0))
+  while not game.is_over() { game.pass_month() }
+  expect is_too_late == (game.company.port(plan.to).market.bought == 0)
+}
+
 test "a forecast leaves out the ice that a standing order is about to ship" {
   var game = after([:cut(3)], 2)
   expect game.forecast(:boston).melted > 0

@@ -1,6 +1,6 @@
 // Ships, and the voyages on which their cargoes shrink.
 import json { Json }
-import ./calendar { Date, Winter }
+import ./calendar { Date, Winter, last_month }
 import ./melting { Pounds, Sawdust }
 import ./room { Room }
 import ./stack { Stack, block_pounds }
@@ -22,6 +22,18 @@ pub type Tons = Int where 1 <= it <= 350
 pub data Plan { to: Destination, tons: Tons, sawdust: Sawdust, repeats: Bool = false }
 
 pub Plan is Json
+
+// Whether a cargo that sailed on that date would land with no month left in which it could be sold.
+pub fn Plan.is_too_late(self, date: Date) -> Bool {
+  claim result
+    == every month in date.month + @to.months_away..120 { @to.degrees(Date { ..date, month }) < 60 }
+
+  for month in date.month + @to.months_away..last_month {
+    if @to.is_warm(Date { ..date, month }) { return false }
+  }
+
+  true
+}
 
 pub type Leg = docked | outbound | anchored | homebound
 
