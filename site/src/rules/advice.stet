@@ -26,8 +26,7 @@ pub fn advice_for(game: Game) -> Advice {
     else => true
   }
 
-  months_to_come = last_month - game.month() - 1
-  if months_to_come <= 0 { return :let_time_pass }
+  if game.month() + 1 >= last_month { return :let_time_pass }
   store = game.company.port(:boston).stack
   is_low = game.company.crews_out == 0 and store.pounds() * 3 < store.space()
   if is_low and game.refusal(:cut(1)) is none { return :cut_ice }
@@ -37,7 +36,7 @@ pub fn advice_for(game: Game) -> Advice {
   }
 
   for i, ship in game.company.ships {
-    if ship.plan.repeats or ship.plan.to.months_away > months_to_come { continue }
+    if ship.plan.repeats or ship.plan.is_too_late(game.date()) { continue }
     if game.refusal(:sail(i)) is none { return :sail(i) }
   }
 

@@ -141,6 +141,11 @@ pub fn Company.pass_month(edit self, date: Date) {
 
   claim every i, ship in old @ships { is_ship_after_landings(ship.after_month(date), @ships[i]) }
 
+  // Time changes no plan, and takes no ship out of Boston.
+  claim every i, ship in old @ships {
+    @ships[i].plan == ship.plan and (ship.leg != :docked or @ships[i].leg == :docked)
+  }
+
   // However the ships move it about, time never adds to the company's ice.
   claim ice_held(@ports, @ships) <= ice_held(old @ports, old @ships)
 

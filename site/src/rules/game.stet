@@ -193,11 +193,15 @@ fn Game.after_loading(self) -> Company {
 }
 
 // Standing orders are followed as the month ends, so that there's time to cut ice or change them.
-// Such a ship waits for its whole cargo.
+// Such a ship waits for its whole cargo, and stays home if that would be too late to sell.
 fn Game.repeat_voyages(edit self) -> List<News> {
   claim every i, before in old @company.ports { has_same_custom(before, @company.ports[i]) }
   claim every i, before in old @company.ports { has_same_ice_if_abroad(before, @company.ports[i]) }
   claim every i, before in old @company.ships { is_untouched_if_away(before, @company.ships[i]) }
+  claim every i, before in old @company.ships {
+    if before.plan.is_too_late((old self).date()) { @company.ships[i] == before }
+  }
+
   claim @ice() == (old self).ice() and has_paid_just_the_fares(old @company, @company)
   claim every i, before in old @company.ports {
     @company.ports[i] == Port { ..before, stack: @company.ports[i].stack }
@@ -208,7 +212,7 @@ fn Game.repeat_voyages(edit self) -> List<News> {
   var delays = List<News>()
   for i in 0..@company.ships.size {
     ship = @company.ships[i]
-    if ship.leg != :docked or not ship.plan.repeats { continue }
+    if ship.leg != :docked or not ship.plan.repeats or ship.plan.is_too_late(@date()) { continue }
     if ship.pounds_to_load() > @company.port(:boston).stack.pounds() { continue }
     @company.carry_out(:sail(i), @date()) catch _ { delays.push(:unpaid(i)) }
   }

@@ -109,6 +109,10 @@ fn whereabouts(ship: Ship) -> Text {
 }
 
 fn prospects(ship: Ship) -> Text {
+  if ship.plan.is_too_late(session.date) {
+    return "In Boston. She'd land too late to sell anything in {ship.plan.to.label}."
+  }
+
   store = session.company.port(:boston).stack
   trial = session.game.trial_voyage(ship)
   if trial.loaded == 0 { return "In Boston, with no ice to load." }
