@@ -68,8 +68,12 @@ test "the clerk suggests samples once a habit is broken, and a price once it's t
   expect advice_for(game) == advice
 }
 
+fn with_cash(cash: Int) -> Game {
+  json.decode<Game>(json.encode(Game(1)).replace(`"cash":800`, "\"cash\":{cash}"))
+}
+
 test "the clerk doesn't urge a new ship in the game's last month" {
-  var game = json.decode<Game>(json.encode(Game(1)).replace(`"cash":800`, `"cash":100500`))
+  var game = with_cash(100_500)
   for _ in 0..119 { game.pass_month() }
   expect advice_for(game) == :let_time_pass
 }
@@ -81,4 +85,25 @@ test "the clerk advises sailing for Charleston in October 1815, but not in Novem
   // What he has to say about Boston comes first.
   while order_for(game) is some(order) and order is not :sail(_) { game.carry_out(order) }
   expect advice_for(game) == advice
+}
+
+test "the clerk urges a ship, or waiting for January, only while there's a winter to come" {
+  (cash, usual_advice) = each((800, Advice.wait_for_winter), (5000, Advice.expand))
+  var game = with_cash(cash)
+  for month in 0..120 {
+    // In January and February he'd have you cut ice.
+    if month % 12 >= 2 {
+      expect advice_for(game) == if month < 110 { usual_advice } else { :let_time_pass }
+    }
+
+    game.pass_month()
+  }
+}
+
+test "the clerk can still urge a ship in February 1815" {
+  var game = with_cash(5000)
+  for _ in 0..109 { game.pass_month() }
+  game.carry_out(:cut(1))
+  game.carry_out(:sail(0))
+  expect advice_for(game) == :expand
 }
