@@ -26,6 +26,9 @@ pub fn advice_for(game: Game) -> Advice {
     else => true
   }
 
+  // After February 1815 there's no more ice to cut, so he doesn't speak of new ships or of winter.
+  claim if result is :cut_ice | :hold_reserves | :expand | :wait_for_winter { game.month() <= 109 }
+
   if game.month() + 1 >= last_month { return :let_time_pass }
   store = game.company.port(:boston).stack
   is_low = game.company.crews_out == 0 and store.pounds() * 3 < store.space()
