@@ -18,11 +18,13 @@ pub type Advice =
   | wait_for_winter
   | let_time_pass
 
+const last_february = last_month - 11
+
 pub fn advice_for(game: Game) -> Advice {
   // He sends no cargo that's too late to sell, and has you pay for nothing in the last month.
   claim match result {
     :sail(ship) => not game.company.ships[ship].plan.is_too_late(game.date())
-    :cut_ice | :add_sawdust(_) | :build_shed(_) | :expand => game.month() + 1 < 120
+    :add_sawdust(_) | :build_shed(_) => game.month() + 1 < 120
     else => true
   }
 
@@ -43,6 +45,7 @@ pub fn advice_for(game: Game) -> Advice {
     if game.refusal(:sail(i)) is none { return :sail(i) }
   }
 
+  if game.month() > last_february { return :let_time_pass }
   if game.refusal(:buy_ship(:brig)) is none and game.company.ships.size < 3 { return :expand }
   if game.company.remaining() == 0 { :wait_for_winter } else { :let_time_pass }
 }
