@@ -1,4 +1,6 @@
-import test_tabs { css, open_tab }
+import test_tabs { BrowserTab, css, open_tab, wait }
+import ../helpers { figures, open_game }
+import ../rules/game { Game }
 
 with test_tabs
 
@@ -10,4 +12,37 @@ test "the bulletin reports a landing, and then puts the idle ship first" {
   tab.click("Next month")
   expect tab.texts(css(".news span"))
     == ["Favorite is home, and awaits orders.", "Havana has got a taste for ice."]
+}
+
+fn warnings(tab: BrowserTab) -> List<Text> { tab.texts(css(".news .urgent")) }
+
+// Presses Run, and returns the month that it has reached once it's had time for that many.
+fn run_for(tab: BrowserTab, months: Int) -> Text {
+  tab.click("Run")
+  wait(1s * months)
+  figures(tab)[0]
+}
+
+test "Run stops in each summer month to warn of a Closed stall, until it's opened" {
+  set_time_limit(120s)
+  var game = Game(1)
+  game.carry_out(:cut(15))
+  game.carry_out(:build(:havana))
+  for _ in 0..3 {
+    game.carry_out(:add_sawdust(:boston))
+    game.carry_out(:add_sawdust(:havana))
+  }
+
+  game.carry_out(:sail(0))
+  for _ in 0..2 { game.pass_month() }
+  tab = open_game(game)
+  for button in ["Havana", "Closed"] { tab.click(button) }
+  for month in ["June 1806", "July 1806", "August 1806"] {
+    expect run_for(tab, 4) == month
+    expect warnings(tab) == ["Havana will lose the habit unless its stall opens this summer."]
+  }
+
+  for button in ["Fair $20/ton", "Next month"] { tab.click(button) }
+  expect tab.texts(css(".news span")) == ["No news this month."]
+  expect tab.texts(css("#demand b")) != ["0 tons"]
 }
