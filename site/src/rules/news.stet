@@ -15,6 +15,7 @@ pub type News =
   | first_customers(Town)
   | ran_out(Town)
   | habit_at_risk(Town)
+  | stall_closed(Town)
   | habit_broken(Town)
 
 pub News is Json
@@ -22,7 +23,8 @@ pub News is Json
 // Whether time should stop running, so that the player can act on it.
 pub fn News.is_urgent(self) -> Bool {
   match self {
-    :winter(_) | :mild_winter_ahead | :awaits_orders(_) | :habit_at_risk(_) => true
+    :winter(_) | :mild_winter_ahead | :awaits_orders(_) => true
+    :habit_at_risk(_) | :stall_closed(_) => true
     :landed(_, _) | :unpaid(_) | :first_customers(_) | :ran_out(_) | :habit_broken(_) => false
   }
 }

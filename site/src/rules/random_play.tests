@@ -3,6 +3,7 @@
 import json
 import random
 import ./advice { advice_for }
+import ./calendar { Date }
 import ./game { Game }
 import ./market { Pricing }
 import ./melting { Sawdust }
@@ -149,6 +150,30 @@ test "the last month in which a ship could save a habit has a warning, and no ot
 
 test "there's a warning when it's the spring's samples that will use up Calcutta's ice" {
   check_warnings(7220920544113137)
+}
+
+// Whether keeping the stall Closed until the summer's end would cost the town its habit.
+fn is_lost_if_kept_closed(game: Game, town: Town) -> Bool {
+  var port = copy game.company.port(town)
+  if port.market.demand == 0 or port.market.pricing != :closed { return false }
+  for month in game.month()..120 {
+    _ = port.pass_month(Date { ..game.date(), month })
+    if town.is_end_of_summer(month) { return port.market.demand == 0 }
+  }
+
+  false
+}
+
+test "a stall is warned of in just the summer months when opening it would save a habit" (
+  seed: Int,
+) {
+  each_month(seed, (_, game) => {
+    for port in game.company.ports {
+      could_be_saved = port.town.is_summer(game.month()) and not port.stack.is_empty()
+      expect game.news.has(:stall_closed(port.town))
+        == (could_be_saved and is_lost_if_kept_closed(game, port.town))
+    }
+  })
 }
 
 test "a game reads back just as it was saved" (seed: Int) {

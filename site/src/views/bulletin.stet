@@ -38,6 +38,7 @@ fn headline(news: News) -> Text {
     :first_customers(town) => "{town.label} has got a taste for ice."
     :ran_out(town) => "{town.label} has run out of ice."
     :habit_at_risk(town) => "{town.label} will lose the habit unless ice reaches it this summer. A ship must be on its way this month."
+    :stall_closed(town) => "{town.label} will lose the habit unless its stall opens this summer."
     :habit_broken(town) => "After a summer without ice, {town.label} has lost the habit."
   }
 }
