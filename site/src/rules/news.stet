@@ -50,6 +50,7 @@ pub fn between(before: Company, after: Company, date: Date) -> List<News> {
 
   for i, port in after.ports {
     if is_last_chance(after, port.town, date) { news.push(:habit_at_risk(port.town)) }
+    if must_open(port, date) { news.push(:stall_closed(port.town)) }
     news.append(from_port(before.ports[i], port))
   }
 
@@ -83,4 +84,12 @@ fn is_last_chance(company: Company, town: Town, date: Date) -> Bool {
   }
 
   true
+}
+
+// Whether a Closed stall is keeping the town's ice from it, in a summer that would break its habit.
+fn must_open(port: Port, date: Date) -> Bool {
+  (town, market) = (port.town, port.market)
+  if not town.is_summer(date.month) or town.end_of_summer(date.month) >= last_month { return false }
+  if market.demand == 0 or market.had_ice_this_summer { return false }
+  market.pricing == :closed and not port.stack.is_empty()
 }

@@ -17,3 +17,40 @@ test "there's a warning about Calcutta when the ice that's there won't last unti
   expect not march.company.port(:calcutta).stack.is_empty()
   expect march.news.has(:habit_at_risk(:calcutta))
 }
+
+test "Boston's Closed stall is warned of too, until it has made one sale in the summer" {
+  (closed_from, expected): (Int, List<Int>) = each((0, [5, 6, 7]), (5, [6, 7]), (6, []))
+  var game = Game(1), warned = List<Int>()
+  game.carry_out(:cut(15))
+  for _ in 0..3 { game.carry_out(:add_sawdust(:boston)) }
+  for month in 0..12 {
+    if game.news.has(:stall_closed(:boston)) { warned.push(month) }
+    if month == closed_from { game.carry_out(:set_pricing(:boston, :closed)) }
+    game.pass_month()
+  }
+
+  expect warned == expected
+}
+
+test "Rio's Closed stall is warned of in December 1814, but not in December 1815" {
+  (january, is_warned) = each((96, true), (108, false))
+  var game = Game(4)
+  for _ in 0..january { game.pass_month() }
+  game.carry_out(:cut(8))
+  game.carry_out(:build(:rio))
+  for town in [Town.boston, :rio] {
+    for _ in 0..3 { game.carry_out(:add_sawdust(town)) }
+  }
+
+  // The cargo lands in September, and has one month of samples.
+  game.carry_out(:set_plan(0, Plan { to: :rio, tons: 60, sawdust: :buried }))
+  for month in 0..11 {
+    if month == 5 { game.carry_out(:sail(0)) }
+    if month == 9 { game.carry_out(:set_pricing(:rio, :closed)) }
+    game.pass_month()
+  }
+
+  rio = game.company.port(:rio)
+  expect rio.market.demand > 0 and not rio.stack.is_empty()
+  expect game.news.has(:stall_closed(:rio)) == is_warned
+}

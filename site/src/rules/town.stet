@@ -32,6 +32,9 @@ pub fn Town.is_summer(self, month: Int) -> Bool { 5 <= @season(month) <= 7 }
 
 pub fn Town.is_end_of_summer(self, month: Int) -> Bool { @season(month) == 7 }
 
+// The last month of the summer that's under way, or else of the next.
+pub fn Town.end_of_summer(self, month: Int) -> Int { month + (7 - @season(month)).floor_mod(12) }
+
 // Summer is June to August, and in Rio it's December to February.
 pub proof fn summer_is_three_months(town: Town, month: Month) {
   claim town.is_summer(month)
