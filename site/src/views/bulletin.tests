@@ -46,3 +46,16 @@ test "Run stops in each summer month to warn of a Closed stall, until it's opene
   expect tab.texts(css(".news span")) == ["No news this month."]
   expect tab.texts(css("#demand b")) != ["0 tons"]
 }
+
+const bostons_warning =
+  "Boston will have no ice by June, and may lose the habit. Cut ice now, and keep some."
+
+test "Run stops in February if Boston would have no ice for the summer" {
+  set_time_limit(120s)
+  (crews, month, expected): (Int, Text, List<Text>) =
+    each((0, "February 1806", [bostons_warning]), (15, "April 1806", []))
+  var game = Game(1)
+  if crews > 0 { game.carry_out(:cut(crews)) }
+  tab = open_game(game)
+  expect run_for(tab, 2) == month and warnings(tab) == expected
+}
