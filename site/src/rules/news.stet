@@ -16,6 +16,7 @@ pub type News =
   | ran_out(Town)
   | habit_at_risk(Town)
   | stall_closed(Town)
+  | boston_needs_ice
   | habit_broken(Town)
 
 pub News is Json
@@ -24,7 +25,7 @@ pub News is Json
 pub fn News.is_urgent(self) -> Bool {
   match self {
     :winter(_) | :mild_winter_ahead | :awaits_orders(_) => true
-    :habit_at_risk(_) | :stall_closed(_) => true
+    :habit_at_risk(_) | :stall_closed(_) | :boston_needs_ice => true
     :landed(_, _) | :unpaid(_) | :first_customers(_) | :ran_out(_) | :habit_broken(_) => false
   }
 }

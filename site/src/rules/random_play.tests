@@ -176,6 +176,19 @@ test "a stall is warned of in just the summer months when opening it would save 
   })
 }
 
+test "February warns just when Boston's habit would meet June with no ice" (seed: Int) {
+  each_month(seed, (_, game) => {
+    var is_at_risk = false
+    if game.month() % 12 == 1 and game.company.port(:boston).market.demand > 0 {
+      var june = copy game
+      for _ in 0..4 { june.pass_month() }
+      is_at_risk = june.company.port(:boston).stack.is_empty()
+    }
+
+    expect game.news.has(:boston_needs_ice) == is_at_risk
+  })
+}
+
 test "a game reads back just as it was saved" (seed: Int) {
   each_month(seed, (game, _) => {
     if game.month() % 13 == 0 { expect json.decode<Game>(json.encode(game)) == game }

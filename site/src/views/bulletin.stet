@@ -39,6 +39,8 @@ fn headline(news: News) -> Text {
     :ran_out(town) => "{town.label} has run out of ice."
     :habit_at_risk(town) => "{town.label} will lose the habit unless ice reaches it this summer. A ship must be on its way this month."
     :stall_closed(town) => "{town.label} will lose the habit unless its stall opens this summer."
+    :boston_needs_ice =>
+      "Boston will have no ice by June, and may lose the habit. Cut ice now, and keep some."
     :habit_broken(town) => "After a summer without ice, {town.label} has lost the habit."
   }
 }
