@@ -2,6 +2,7 @@
 import json { Json }
 import ./calendar { Date }
 import ./melting { Pounds }
+import ./news { News }
 import ./orders { Order, harvest, max_ships }
 import ./port { Dollars, Port }
 import ./ship { Ship }
@@ -128,6 +129,35 @@ fn Company.cut_ice(edit self, crews: Int, date: Date) {
   stowed = boston.stack.stow(pounds, boston.footprint)
   @cut += stowed
   @crews_out += crews
+}
+
+// Standing orders are followed as the month ends, so that there's time to cut ice or change them.
+// Such a ship waits for its whole cargo, and stays home if that would be too late to sell.
+pub fn Company.repeat_voyages(edit self, date: Date) -> List<News> {
+  claim every i, before in old @ports { has_same_custom(before, @ports[i]) }
+  claim every i, before in old @ports { has_same_ice_if_abroad(before, @ports[i]) }
+  claim every i, before in old @ships { is_untouched_if_away(before, @ships[i]) }
+  claim every i, before in old @ships {
+    if before.plan.is_too_late(date) { @ships[i] == before }
+  }
+
+  claim ice_held(@ports, @ships) == ice_held(old @ports, old @ships)
+  claim has_paid_just_the_fares(old self, self)
+  claim every i, before in old @ports {
+    @ports[i] == Port { ..before, stack: @ports[i].stack }
+  }
+
+  claim every item in result { item.fits_a_fleet_of(@ships.size) }
+
+  var delays = List<News>()
+  for i in 0..@ships.size {
+    ship = @ships[i]
+    if ship.leg != :docked or not ship.plan.repeats or ship.plan.is_too_late(date) { continue }
+    if ship.pounds_to_load() > @port(:boston).stack.pounds() { continue }
+    @carry_out(:sail(i), date) catch _ { delays.push(:unpaid(i)) }
+  }
+
+  delays
 }
 
 pub fn Company.pass_month(edit self, date: Date) {

@@ -159,7 +159,7 @@ pub fn Game.pass_month(edit self) {
 
   if @is_over() { return }
   before = copy @company
-  delays = @repeat_voyages()
+  delays = @company.repeat_voyages(@date())
   @company.pass_month(@date())
   @books.push(@entry())
   if @month() < last_month {
@@ -187,37 +187,9 @@ pub fn Game.trial_voyage(self, ship: Ship) -> Landing {
 fn Game.after_loading(self) -> Company {
   claim every i, before in @company.ports { has_same_custom(before, result.ports[i]) }
 
-  var trial = copy self
-  _ = trial.repeat_voyages()
-  trial.company
-}
-
-// Standing orders are followed as the month ends, so that there's time to cut ice or change them.
-// Such a ship waits for its whole cargo, and stays home if that would be too late to sell.
-fn Game.repeat_voyages(edit self) -> List<News> {
-  claim every i, before in old @company.ports { has_same_custom(before, @company.ports[i]) }
-  claim every i, before in old @company.ports { has_same_ice_if_abroad(before, @company.ports[i]) }
-  claim every i, before in old @company.ships { is_untouched_if_away(before, @company.ships[i]) }
-  claim every i, before in old @company.ships {
-    if before.plan.is_too_late((old self).date()) { @company.ships[i] == before }
-  }
-
-  claim @ice() == (old self).ice() and has_paid_just_the_fares(old @company, @company)
-  claim every i, before in old @company.ports {
-    @company.ports[i] == Port { ..before, stack: @company.ports[i].stack }
-  }
-
-  claim every item in result { item.fits_a_fleet_of(@company.ships.size) }
-
-  var delays = List<News>()
-  for i in 0..@company.ships.size {
-    ship = @company.ships[i]
-    if ship.leg != :docked or not ship.plan.repeats or ship.plan.is_too_late(@date()) { continue }
-    if ship.pounds_to_load() > @company.port(:boston).stack.pounds() { continue }
-    @company.carry_out(:sail(i), @date()) catch _ { delays.push(:unpaid(i)) }
-  }
-
-  delays
+  var trial = copy @company
+  _ = trial.repeat_voyages(@date())
+  trial
 }
 
 fn Game.weather_news(self) -> List<News> {
