@@ -143,9 +143,7 @@ pub fn Company.repeat_voyages(edit self, date: Date) -> List<News> {
 
   claim ice_held(@ports, @ships) == ice_held(old @ports, old @ships)
   claim has_paid_just_the_fares(old self, self)
-  claim every i, before in old @ports {
-    @ports[i] == Port { ..before, stack: @ports[i].stack }
-  }
+  claim every i, before in old @ports { @ports[i] == Port { ..before, stack: @ports[i].stack } }
 
   claim every item in result { item.fits_a_fleet_of(@ships.size) }
 

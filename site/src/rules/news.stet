@@ -49,6 +49,7 @@ pub fn between(before: Company, after: Company, date: Date) -> List<News> {
     if has_come_home and not ship.plan.repeats { news.push(:awaits_orders(i)) }
   }
 
+  if must_cut_for_boston(after, date) { news.push(:boston_needs_ice) }
   for i, port in after.ports {
     if is_last_chance(after, port.town, date) { news.push(:habit_at_risk(port.town)) }
     if must_open(port, date) { news.push(:stall_closed(port.town)) }
@@ -93,4 +94,18 @@ fn must_open(port: Port, date: Date) -> Bool {
   if not town.is_summer(date.month) or town.end_of_summer(date.month) >= last_month { return false }
   if market.demand == 0 or market.had_ice_this_summer { return false }
   market.pricing == :closed and not port.stack.is_empty()
+}
+
+// Whether it's February, and with no more orders Boston's customers would find no ice in June.
+fn must_cut_for_boston(company: Company, date: Date) -> Bool {
+  if date.month % 12 != 1 or company.port(:boston).market.demand == 0 { return false }
+
+  // Ships on Repeat need no orders to carry the ice away.
+  var trial = copy company
+  for month in date.month..date.month + 4 {
+    _ = trial.repeat_voyages(Date { ..date, month })
+    trial.pass_month(Date { ..date, month })
+  }
+
+  trial.port(:boston).stack.is_empty()
 }

@@ -54,3 +54,26 @@ test "Rio's Closed stall is warned of in December 1814, but not in December 1815
   expect rio.market.demand > 0 and not rio.stack.is_empty()
   expect game.news.has(:stall_closed(:rio)) == is_warned
 }
+
+test "Boston's warning counts the ice that Repeat will ship, and the ice that will melt" {
+  // A second cargo takes all of five crews' ice. Three crews leave 10 tons, which need sawdust.
+  (crews, repeats, layers, is_warned) =
+    each((5, true, 3, true), (5, false, 3, false), (3, false, 0, true), (3, false, 3, false))
+  var game = Game(1)
+  game.carry_out(:cut(crews))
+  for _ in 0..layers { game.carry_out(:add_sawdust(:boston)) }
+  game.carry_out(:set_plan(0, Plan { to: :havana, tons: 50, sawdust: :packed, repeats }))
+  game.carry_out(:sail(0))
+  game.pass_month()
+  expect game.news.has(:boston_needs_ice) == is_warned
+}
+
+test "Boston is warned of only in February, and only while it has the habit" {
+  var game = Game(1), warned = List<Int>()
+  for month in 0..36 {
+    if game.news.has(:boston_needs_ice) { warned.push(month) }
+    game.pass_month()
+  }
+
+  expect warned == [1]
+}
