@@ -110,3 +110,17 @@ test "a ship's line says when she'd land too late, and she can still be sailed b
   tab.click("Sail $80")
   expect berths(tab) == ["1 month from Charleston, with 60 tons aboard."]
 }
+
+test "a ship that would take the last crew's wages can't be bought, though crews can be sent" {
+  tab = open_game(Game(1))
+  sloop = "60-ton sloop $400"
+  tab.click(sloop)
+  expect tab.is_disabled(sloop) and tab.texts(css("#cash")) == ["$400"]
+  tab.hover(sloop)
+  wait(1s)
+  expect tab.is_visible("With no ice, you must keep a crew's wages.")
+  tab.type("Crews", "16")
+  tab.click("Cut 320 tons $400")
+  tab.click("Next month")
+  expect tab.texts(css(".masthead dd")) == ["February 1806", "$0", "320 tons"]
+}
