@@ -96,6 +96,9 @@ pub fn Game.carry_out(edit self, order: Order) {
   claim if succeeds { is_delivered(order, old @company, @company) }
   claim if succeeds and order is :sail(_) { has_paid_just_the_fares(old @company, @company) }
 
+  // No order ends the game.
+  claim @is_over() == (old self).is_over()
+
   // Only an order to cut, in January or February, changes how much ice there is.
   claim @ice() == (old self).ice() or (order is :cut(_) and @month() % 12 <= 1)
   claim @ice() - (old self).ice() == @company.cut - old @company.cut
