@@ -1,7 +1,7 @@
 import json
 import test_tabs { BrowserTab, open_tab, wait }
 import ./helpers { figures, open_game, open_saved }
-import ./rules/merchant { played }
+import ./rules/merchant { played, ruined }
 
 with test_tabs
 
@@ -116,9 +116,9 @@ test "whatever is done in a tab that's behind, it only catches up" {
     ([sloop], ["Undo"]),
     ([sloop], ["Run"]),
     ([sloop], ["New game", "Start over"]),
-    ([sloop, sloop], ["Play again"]),
+    ([], ["Play again"]),
   )
-  tab = open_game(Game(1))
+  tab = open_game(if later == ["Play again"] { ruined() } else { Game(1) })
   for button in earlier { tab.click(button) }
   newer = json.encode(played(3))
   tab.store(:local, "game", newer, is_heard: false)

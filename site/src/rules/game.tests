@@ -1,4 +1,4 @@
-import ./merchant { planned_in_1815, played }
+import ./merchant { planned_in_1815, played, ruined }
 import ./room { Footprint }
 import ./ship { Plan, Tons }
 
@@ -23,7 +23,7 @@ test "the game ends after ten years, and takes no more orders" {
 }
 
 test "a company with no money is ruined only if it has no ice either" {
-  expect after([:buy_ship(:sloop), :buy_ship(:sloop)], 0).is_ruined()
+  expect ruined().is_ruined()
   expect not after([:buy_ship(:sloop), :cut(16)], 0).is_ruined()
 }
 

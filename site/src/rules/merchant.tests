@@ -1,4 +1,5 @@
 // A merchant who plays by rules of thumb, for tests that need years of real trade.
+import json
 import ./game { Game }
 import ./orders { Order, crew_wages, crews_available }
 import ./port { Building }
@@ -103,4 +104,11 @@ pub fn planned_in_1815(month: Int, to: Destination, repeats: Bool) -> Game {
   for _ in 1..month { game.pass_month() }
   game.carry_out(:set_plan(0, Plan { to, tons: 60, sawdust: :buried, repeats }))
   game
+}
+
+// A company with two new sloops and no money, as it was saved when an order could still ruin one.
+pub fn ruined() -> Game {
+  var game = json.decode<Game>(json.encode(Game(1)).replace(`"cash":800`, `"cash":825`))
+  for _ in 0..2 { game.carry_out(:buy_ship(:sloop)) }
+  json.decode<Game>(json.encode(game).replace(`"cash":25`, `"cash":0`))
 }

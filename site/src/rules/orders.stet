@@ -1,6 +1,6 @@
 // All that the player can do, what it costs, and when it's refused.
 import ./calendar { Date }
-import ./company { Company }
+import ./company { Company, ice_held }
 import ./market { Pricing }
 import ./room { Footprint }
 import ./ship { Plan, Rig, Ship }
@@ -25,6 +25,7 @@ pub type Order =
 
 pub table Refusal | reason: Str {
   no_money        | "You can't afford that."
+  last_wages      | "With no ice, you must keep a crew's wages."
   thawed          | "The pond only bears in January and February."
   pond_is_cut     | "The pond has no more ice this month."
   store_is_full   | "There's no room for more ice."
@@ -57,6 +58,13 @@ pub fn Order.cost(self, company: Company) -> Int {
 }
 
 pub fn Order.refusal(self, company: Company, date: Date) -> Refusal? {
+  // Wages are only held back from a company that would have under $25 and no ice.
+  claim if result == :last_wages {
+    company.cash - @cost(company) < 25
+      and ice_held(company.ports, company.ships) == 0
+      and self is not :cut(_)
+  }
+
   if not @makes_sense(company) { return :impossible }
   store = company.port(:boston).stack
   match self {
@@ -65,8 +73,15 @@ pub fn Order.refusal(self, company: Company, date: Date) -> Refusal? {
     :cut(crews) if crews > crews_available(company, date) => :store_is_full
     :buy_ship(_) if company.ships.size >= max_ships => :fleet_is_full
     :sail(ship) if store.is_empty() and company.ships[ship].hold.is_empty() => :no_ice
-    else => if @cost(company) > company.cash { :no_money } else { none }
+    _ if @cost(company) > company.cash => :no_money
+    _ if @would_ruin(company) => :last_wages
+    else => none
   }
+}
+
+// Crews bring in ice, so they can be paid with the last dollar. No other order changes the ice.
+fn Order.would_ruin(self, company: Company) -> Bool {
+  self is not :cut(_) and company.cash - @cost(company) < crew_wages and company.remaining() == 0
 }
 
 fn Order.makes_sense(self, company: Company) -> Bool {

@@ -1,3 +1,4 @@
+import json
 import ./room { Side }
 
 const january = Date { month: 0, winter: :fair }
@@ -29,8 +30,16 @@ test "a mild winter gives 30 tons a month, and March gives none" {
 }
 
 test "nothing is sold on credit" {
-  expect after([:buy_ship(:sloop), :buy_ship(:sloop)]).cash == 0
+  expect after([:cut(16), :buy_ship(:sloop)]).cash == 0
   expect after([:buy_ship(:brig)]) fails Refusal.no_money
+}
+
+test "with no ice, a purchase can leave one crew's wages, but not a dollar less" {
+  order: Order = each(Order.buy_ship(:sloop), Order.build(:havana), Order.add_sawdust(:boston))
+  (left, refusal): (Int, Refusal?) =
+    each((25, none), (24, :last_wages), (0, :last_wages), (-1, :no_money))
+  text = json.encode(Company()).replace(`"cash":800`, "\"cash\":{order.cost(Company()) + left}")
+  expect order.refusal(json.decode<Company>(text), january) == refusal
 }
 
 test "a ship can't sail empty, or twice, and a quay holds no sawdust" {

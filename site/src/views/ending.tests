@@ -1,6 +1,7 @@
-import test_tabs { css, open_tab, wait }
+import test_tabs { css, wait }
 import ../helpers { figures, open_game }
-import ../rules/merchant { played }
+import ../rules/merchant { played, ruined }
+import ../rules/orders { Order }
 
 with test_tabs
 
@@ -26,12 +27,22 @@ test "a careful merchant is crowned" {
   expect tab.has_text(css(".ending p"), "sold 58% of it, and lost 42%")
 }
 
-test "spending everything on ships is ruin, which can be undone" {
-  tab = open_tab("/")
-  for _ in 0..2 { tab.click("60-ton sloop $400") }
-  expect tab.is_visible("Ruined")
-  tab.click("Undo")
-  expect not tab.is_visible("Ruined") and figures(tab)[1] == "$400"
+test "a saved game that's ruined still opens" {
+  tab = open_game(ruined())
+  expect tab.is_visible("Ruined") and figures(tab) == ["January 1806", "$0", "0 tons"]
+}
+
+test "a company with no money is ruined in the month when its last ice melts" {
+  var game = Game(1)
+  for order in [Order.cut(16), :buy_ship(:sloop), :set_pricing(:boston, :closed)] {
+    game.carry_out(order)
+  }
+
+  while game.forecast(:boston).melted < game.company.remaining() { game.pass_month() }
+  tab = open_game(game)
+  expect not tab.is_visible("Ruined")
+  tab.click("Next month")
+  expect tab.is_visible("Ruined") and figures(tab)[1..] == ["$0", "0 tons"]
 }
 
 test "ice that's left when the books close isn't said to be about to sell" {
