@@ -23,6 +23,11 @@ pub News is Json
 
 // Whether time should stop running, so that the player can act on it.
 pub fn News.is_urgent(self) -> Bool {
+  // Run never goes past a warning about a habit, or past the almanac.
+  claim if self is :habit_at_risk(_) | :stall_closed(_) | :boston_needs_ice | :mild_winter_ahead {
+    result
+  }
+
   match self {
     :winter(_) | :mild_winter_ahead | :awaits_orders(_) => true
     :habit_at_risk(_) | :stall_closed(_) | :boston_needs_ice => true

@@ -59,3 +59,21 @@ test "Run stops in February if Boston would have no ice for the summer" {
   tab = open_game(game)
   expect run_for(tab, 2) == month and warnings(tab) == expected
 }
+
+test "Run stops for a town that needs a ship, and for the almanac" {
+  set_time_limit(120s)
+  (march, month, warning) = each(
+    (
+      2,
+      "July 1806",
+      "Havana will lose the habit unless ice reaches it this summer. A ship must be on its way this month.",
+    ),
+    (26, "September 1808", "The almanac foretells a mild winter."),
+  )
+  var game = Game(1)
+  game.carry_out(:cut(3))
+  game.carry_out(:sail(0))
+  for _ in 0..march { game.pass_month() }
+  tab = open_game(game)
+  expect run_for(tab, 8) == month and warnings(tab) == [warning] and tab.is_visible("Run")
+}
