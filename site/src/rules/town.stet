@@ -64,6 +64,14 @@ pub fn Town.fair_price(self, date: Date) -> Int {
   @worth * (@degrees(date) - 50) * date.winter.price_percent / (40 * 100)
 }
 
+// Both prices are rounded down to the dollar, which is all that keeps this from being exact.
+pub proof fn a_mild_winter_raises_prices_by_half(town: Town, month: Month) {
+  spec usual = town.fair_price(Date { month, winter: :fair })
+  spec raised = town.fair_price(Date { month, winter: :mild })
+  claim usual * 3 / 2 <= raised and raised * 2 < (usual + 1) * 3
+  claim town.fair_price(Date { month, winter: :hard }) == usual
+}
+
 pub fn Town.hottest_month(self) -> Month {
   if self == :rio { 1 } else { 7 }
 }

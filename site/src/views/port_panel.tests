@@ -1,5 +1,6 @@
 import test_tabs { BrowserTab, css, open_tab }
 import ../helpers { open_game }
+import ../rules/game { Game }
 import ../rules/merchant { played }
 
 with test_tabs
@@ -67,4 +68,14 @@ test "once a mild year's summer is over, a port quotes the next one's price" {
   tab.click("Calcutta")
   expect tab.texts(css("#outlook"))
     == ["There's no ice here. At the height of summer, a fair price is $80 a ton."]
+}
+
+test "Rio's fair price is half as much again in a mild year" {
+  // These are February 1808 and February 1809.
+  (months, button) = each((25, "Fair $47/ton"), (37, "Fair $71/ton"))
+  var game = Game(1)
+  for _ in 0..months { game.pass_month() }
+  tab = open_game(game)
+  tab.click("Rio")
+  expect tab.is_visible(button)
 }
