@@ -24,7 +24,7 @@ test "Undo takes back a whole slide at once, and can't reach into last month" {
 
 test "time runs until a ship comes home, or until it's paused" {
   tab = open_game(Game(1))
-  for button in ["Cut 180 tons $225", "Sail $70", "Run"] { tab.click(button) }
+  for button in ["Cut 180 tons $225", "Sail $70", "Next month", "Run"] { tab.click(button) }
   wait(4s)
   expect figures(tab)[0] == "March 1806"
   tab.click("Run")
@@ -92,10 +92,12 @@ test "an order in another tab stops time that's running in this one" {
   second = open_tab("/")
   first.set_frame_rate(2)
   second.set_frame_rate(2)
-  first.click("Run")
-  second.click("Cut 180 tons $225")
+
+  // Run would stop by itself in February.
+  for button in ["Next month", "Run"] { first.click(button) }
+  second.click("Add sawdust $27")
   wait(2s)
-  expect figures(first) == ["February 1806", "$575", "180 tons"]
+  expect figures(first) == ["March 1806", "$773", "0 tons"]
 }
 
 test "a tab that slept through five years of play doesn't save its old game over them" {

@@ -134,7 +134,7 @@ test "the price that's quoted is the coming summer's, as far as the almanac has 
 
 test "the news follows one cargo from samples to a broken habit" {
   voyage: List<Order> = [:cut(3), :sail(0)]
-  expect after(voyage, 1).news is [:landed(0, _), :boston_needs_ice]
+  expect after(voyage, 1).news is [:landed(0, _), :last_month_to_cut, :boston_needs_ice]
   expect after(voyage, 2).news == [:awaits_orders(0), :first_customers(:havana)]
   expect after(voyage, 6).news == [:habit_at_risk(:havana)]
   expect after(voyage, 8).news == [:habit_broken(:boston), :habit_broken(:havana)]

@@ -2,6 +2,7 @@
 import json { Json }
 import ./calendar { Date, Winter, last_month }
 import ./company { Company }
+import ./orders { Order }
 import ./port { Port }
 import ./ship { Landing }
 import ./town { Town }
@@ -9,6 +10,7 @@ import ./town { Town }
 pub type News =
   | winter(Winter)
   | mild_winter_ahead
+  | last_month_to_cut
   | landed(ship: Int, landing: Landing)
   | awaits_orders(ship: Int)
   | unpaid(ship: Int)
@@ -28,8 +30,11 @@ pub fn News.is_urgent(self) -> Bool {
     result
   }
 
+  // Nor does it go past the last month to cut.
+  claim if self is :last_month_to_cut { result }
+
   match self {
-    :winter(_) | :mild_winter_ahead | :awaits_orders(_) => true
+    :winter(_) | :mild_winter_ahead | :last_month_to_cut | :awaits_orders(_) => true
     :habit_at_risk(_) | :stall_closed(_) | :boston_needs_ice => true
     :landed(_, _) | :unpaid(_) | :first_customers(_) | :ran_out(_) | :habit_broken(_) => false
   }
@@ -54,6 +59,7 @@ pub fn between(before: Company, after: Company, date: Date) -> List<News> {
     if has_come_home and not ship.plan.repeats { news.push(:awaits_orders(i)) }
   }
 
+  if is_last_month_to_cut(after, date) { news.push(:last_month_to_cut) }
   if must_cut_for_boston(after, date) { news.push(:boston_needs_ice) }
   for i, port in after.ports {
     if is_last_chance(after, port.town, date) { news.push(:habit_at_risk(port.town)) }
@@ -99,6 +105,11 @@ fn must_open(port: Port, date: Date) -> Bool {
   if not town.is_summer(date.month) or town.end_of_summer(date.month) >= last_month { return false }
   if market.demand == 0 or market.had_ice_this_summer { return false }
   market.pricing == :closed and not port.stack.is_empty()
+}
+
+// Whether it's February, and a crew can be sent.
+fn is_last_month_to_cut(company: Company, date: Date) -> Bool {
+  date.month % 12 == 1 and Order.cut(1).refusal(company, date) is none
 }
 
 // Whether it's February, and with no more orders Boston's customers would find no ice in June.

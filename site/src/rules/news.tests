@@ -77,3 +77,22 @@ test "Boston is warned of only in February, and only while it has the habit" {
 
   expect warned == [1]
 }
+
+test "February is the last month to cut, if there's room for a crew's ice and money for its wages" {
+  (orders, is_told): (List<Order>, Bool) = each(
+    ([], true),
+    ([:cut(20)], true),
+    ([:cut(21)], false),
+    ([:cut(21), :sail(0)], true),
+    ([:buy_ship(:sloop), :cut(15)], true),
+    ([:buy_ship(:sloop), :cut(16)], false),
+  )
+  var game = Game(1), told = List<Int>()
+  for order in orders { game.carry_out(order) }
+  for month in 0..12 {
+    if game.news.has(:last_month_to_cut) { told.push(month) }
+    game.pass_month()
+  }
+
+  expect told == if is_told { [1] } else { [] }
+}

@@ -32,6 +32,7 @@ fn headline(news: News) -> Text {
     :winter(:mild) =>
       "A mild winter! There's hardly any ice to cut, and prices are up by half all year."
     :mild_winter_ahead => "The almanac foretells a mild winter."
+    :last_month_to_cut => "This is the last month to cut ice."
     :landed(ship, landing) => "{ship_name(ship)} reached {landing.town.label} with {tons(landing.landed)} of her {tons(landing.loaded)}."
     :awaits_orders(ship) => "{ship_name(ship)} is home, and awaits orders."
     :unpaid(ship) => "{ship_name(ship)} couldn't sail, for want of money."

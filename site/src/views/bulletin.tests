@@ -7,7 +7,8 @@ with test_tabs
 test "the bulletin reports a landing, and then puts the idle ship first" {
   tab = open_tab("/")
   for button in ["Cut 180 tons $225", "Sail $70", "Next month"] { tab.click(button) }
-  expect tab.texts(css(".news span")) == ["Favorite reached Havana with 55.6 tons of her 60 tons."]
+  expect tab.texts(css(".news span"))
+    == [last_call, "Favorite reached Havana with 55.6 tons of her 60 tons."]
   expect tab.texts(css(".advice span")) == ["More sawdust would slow the melting in Boston."]
   tab.click("Next month")
   expect tab.texts(css(".news span"))
@@ -47,13 +48,25 @@ test "Run stops in each summer month to warn of a Closed stall, until it's opene
   expect tab.texts(css("#demand b")) != ["0 tons"]
 }
 
+const last_call = "This is the last month to cut ice."
+
+test "Run stops for the last month to cut, unless the store is full" {
+  set_time_limit(120s)
+  (crews, month, expected): (Int, Text, List<Text>) =
+    each((15, "February 1806", [last_call]), (21, "April 1806", []))
+  var game = Game(1)
+  game.carry_out(:cut(crews))
+  tab = open_game(game)
+  expect run_for(tab, 2) == month and warnings(tab) == expected
+}
+
 const bostons_warning =
   "Boston will have no ice by June, and may lose the habit. Cut ice now, and keep some."
 
 test "Run stops in February if Boston would have no ice for the summer" {
   set_time_limit(120s)
   (crews, month, expected): (Int, Text, List<Text>) =
-    each((0, "February 1806", [bostons_warning]), (15, "April 1806", []))
+    each((0, "February 1806", [last_call, bostons_warning]), (21, "April 1806", []))
   var game = Game(1)
   if crews > 0 { game.carry_out(:cut(crews)) }
   tab = open_game(game)

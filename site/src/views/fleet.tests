@@ -48,7 +48,10 @@ test "sawdust that's ordered at sea saves none of the cargo" {
   tab.click("Next month")
 
   // Its 74 bare faces lose 300 pounds each.
-  expect tab.texts(css(".news span")) == ["Favorite reached Havana with 48.9 tons of her 60 tons."]
+  expect tab.texts(css(".news span")) == [
+    "This is the last month to cut ice.",
+    "Favorite reached Havana with 48.9 tons of her 60 tons.",
+  ]
 }
 
 test "a ship on repeat sails by herself, and a new ship has her own orders" {
