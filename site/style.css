@@ -102,9 +102,9 @@ button.icy .cost { color: #7a4a00 }
 .shipyard { padding: 10px 14px }
 .clock .run { min-width: 6em }
 
-/* The bulletin keeps its height, so that the controls under it stay put from month to month. */
+/* The bulletin only grows for news that wouldn't fit, so the controls under it seldom move. */
 .bulletin { align-items: stretch; margin-bottom: 12px; font: 1.08rem/1.3 var(--font-heading) }
-.bulletin p { align-content: center; height: 4.3em; padding: 2px 14px; border-radius: 10px; overflow-y: auto }
+.bulletin p { align-content: center; min-height: 4.3em; padding: 2px 14px; border-radius: 10px }
 .news { background: var(--panel); border: 1px solid var(--rule) }
 .news .urgent { color: var(--amber) }
 .advice { background: #f3e7cb; color: #33271a }

@@ -16,6 +16,12 @@ pub fn tons(pounds: Int) -> Text {
   if whole == 1 { "1 ton" } else { "{whole.with_commas()} tons" }
 }
 
+// As in "Boston, Havana and Rio".
+pub fn listed(names: [Text]) -> Text {
+  if names.size < 2 { return names.join("") }
+  "{names[..names.size - 1].join(", ")} and {names[names.size - 1]}"
+}
+
 pub fn percent(part: Int, whole: Int) -> Text {
   if whole == 0 { "0%" } else { "{(part * 100 + whole / 2) / whole}%" }
 }

@@ -1,13 +1,13 @@
 // The month's news and the clerk's advice, put into words.
 import ../rules/advice { Advice, advice_for }
-import ../rules/news { News }
+import ../rules/headlines { Headline, headlines }
 import ../session
-import ../words { dollars, ship_name, tons }
+import ../words { dollars, listed, ship_name, tons }
 import ./ending { kings_fortune }
 
 pub view Bulletin() {
   <div class="bulletin">
-    <p class="news" role="status" tabindex="0">
+    <p class="news" role="status">
       if session.has_lost_save {
         <span class="urgent">"Your saved game couldn't be read, so this is a new one. "</span>
       } else if session.date.month == 0 {
@@ -16,8 +16,8 @@ pub view Bulletin() {
         </span>
       }
       if session.game.news.is_empty() { <span>"No news this month."</span> }
-      for i, item in session.game.news.sorted_by(item => not item.is_urgent()) key i {
-        <span class.urgent={item.is_urgent()}>{headline(item)}</span>
+      for i, headline in headlines(session.game.news) key i {
+        <span class.urgent={headline.news.is_urgent()}>{wording(headline)}</span>
         " "
       }
     </p>
@@ -25,8 +25,11 @@ pub view Bulletin() {
   </div>
 }
 
-fn headline(news: News) -> Text {
-  match news {
+fn wording(headline: Headline) -> Text {
+  towns = listed(headline.towns.map(town => Text(town.label)))
+  are_several = headline.towns.size > 1
+  have = if are_several { "have" } else { "has" }
+  match headline.news {
     :winter(:hard) => "A hard winter. The pond is frozen two feet thick."
     :winter(:fair) => "The pond has frozen, and its ice is free to whoever cuts it."
     :winter(:mild) =>
@@ -36,13 +39,16 @@ fn headline(news: News) -> Text {
     :landed(ship, landing) => "{ship_name(ship)} reached {landing.town.label} with {tons(landing.landed)} of her {tons(landing.loaded)}."
     :awaits_orders(ship) => "{ship_name(ship)} is home, and awaits orders."
     :unpaid(ship) => "{ship_name(ship)} couldn't sail, for want of money."
-    :first_customers(town) => "{town.label} has got a taste for ice."
-    :ran_out(town) => "{town.label} has run out of ice."
-    :habit_at_risk(town) => "{town.label} will lose the habit unless ice reaches it this summer. A ship must be on its way this month."
-    :stall_closed(town) => "{town.label} will lose the habit unless its stall opens this summer."
+    :first_customers(_) => "{towns} {have} got a taste for ice."
+    :ran_out(_) => "{towns} {have} run out of ice."
+    :habit_at_risk(_) if are_several => "{towns} will lose the habit unless ice reaches them this summer. Ships must be on their way this month."
+    :habit_at_risk(_) => "{towns} will lose the habit unless ice reaches it this summer. A ship must be on its way this month."
+    :stall_closed(_) if are_several =>
+      "{towns} will lose the habit unless their stalls open this summer."
+    :stall_closed(_) => "{towns} will lose the habit unless its stall opens this summer."
     :boston_needs_ice =>
       "Boston will have no ice by June, and may lose the habit. Cut ice now, and keep some."
-    :habit_broken(town) => "After a summer without ice, {town.label} has lost the habit."
+    :habit_broken(_) => "After a summer without ice, {towns} {have} lost the habit."
   }
 }
 

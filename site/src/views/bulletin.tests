@@ -1,6 +1,10 @@
+import json
 import test_tabs { BrowserTab, css, open_tab, wait }
-import ../helpers { figures, open_game }
+import ../helpers { figures, open_game, open_saved }
 import ../rules/game { Game }
+import ../rules/news { News }
+import ../rules/ship { Plan }
+import ../rules/town { Town }
 
 with test_tabs
 
@@ -89,4 +93,59 @@ test "Run stops for a town that needs a ship, and for the almanac" {
   for _ in 0..march { game.pass_month() }
   tab = open_game(game)
   expect run_for(tab, 8) == month and warnings(tab) == [warning] and tab.is_visible("Run")
+}
+
+// Whether every line of every headline lies within the news box, and that within a phone's screen.
+fn fits_a_phone(tab: BrowserTab) -> Bool {
+  tab.resize(390, 800)
+  box = tab.bounding_box(css(".news"))
+  not tab.overflows_horizontally(css("html")) and tab.texts(css(".news span")).all(text => {
+    lines = tab.bounding_box(css(".news span", text: text))
+    lines.y >= box.y and lines.y + lines.height <= box.y + box.height
+  })
+}
+
+test "three towns that lose the habit in one month share a headline, which fits a phone" {
+  set_time_limit(120s)
+  var game = Game(1)
+  game.carry_out(:cut(6))
+  game.carry_out(:add_sawdust(:boston))
+
+  // Each cargo is gone before June. New Orleans is too cold to buy until March.
+  game.carry_out(:buy_ship(:sloop))
+  for (ship, to) in [(0, Town.new_orleans), (1, Town.havana)] {
+    game.carry_out(:set_plan(ship, Plan { to, tons: 10, sawdust: :bare }))
+    game.carry_out(:sail(ship))
+  }
+
+  for _ in 0..2 { game.pass_month() }
+  game.carry_out(:set_plan(1, Plan { to: :charleston, tons: 10, sawdust: :bare }))
+  game.carry_out(:sail(1))
+  for _ in 2..8 { game.pass_month() }
+  tab = open_game(game)
+  expect tab.texts(css(".news span")) == [
+    "Boston has run out of ice.",
+    "After a summer without ice, Charleston, Havana and New Orleans have lost the habit.",
+  ]
+  expect fits_a_phone(tab)
+}
+
+test "a month that's full of news has none of it cut off on a phone" {
+  set_time_limit(120s)
+  var news: List<News> = [:awaits_orders(0)]
+  for town in [Town.charleston, :havana] {
+    news += [:habit_at_risk(town), :stall_closed(town), :first_customers(town), :ran_out(town)]
+  }
+
+  var game = Game(1)
+  game.pass_month()
+  tab = open_saved(json.encode(game).replace(json.encode(game.news), json.encode(news)))
+  expect tab.texts(css(".news span")) == [
+    "Favorite is home, and awaits orders.",
+    "Charleston and Havana will lose the habit unless ice reaches them this summer. Ships must be on their way this month.",
+    "Charleston and Havana will lose the habit unless their stalls open this summer.",
+    "Charleston and Havana have got a taste for ice.",
+    "Charleston and Havana have run out of ice.",
+  ]
+  expect fits_a_phone(tab)
 }
