@@ -73,6 +73,7 @@ button.icy .cost { color: #7a4a00 }
 .port [role="tab"] { flex: 1 0 auto; justify-content: center; padding-inline: 6px }
 .port [role="tabpanel"] { margin: 0; padding: 0 }
 
+.agency { padding: 8px 14px; border-bottom: 1px solid var(--rule) }
 .store, .market { display: grid; gap: 8px; padding: 10px 14px }
 .store .figures { flex-wrap: wrap; justify-content: space-between; column-gap: 12px }
 .figures small { font: 0.8rem var(--font-sans); color: var(--muted-foreground) }

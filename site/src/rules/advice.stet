@@ -28,6 +28,13 @@ pub fn advice_for(game: Game) -> Advice {
     else => true
   }
 
+  // He leaves an agent's price, stacking and sawdust to the agent.
+  claim match result {
+    :offer_samples(town) | :raise_price(town) | :restack(town) | :add_sawdust(town) =>
+      not game.company.port(town).has_agent
+    else => true
+  }
+
   // After February 1815 there's no more ice to cut, so he doesn't speak of new ships or of winter.
   claim if result is :cut_ice | :hold_reserves | :expand | :wait_for_winter { game.month() <= 109 }
 
@@ -54,12 +61,17 @@ fn for_port(game: Game, port: Port) -> Advice? {
   if port.stack.is_empty() { return none }
   (town, demand) = (port.town, port.market.demand)
   gives_samples = port.market.pricing == :samples
-  if demand == 0 and not gives_samples { return :offer_samples(town) }
-  if gives_samples and demand * 3 >= town.appetite * block_pounds * 2 { return :raise_price(town) }
+  if not port.has_agent {
+    if demand == 0 and not gives_samples { return :offer_samples(town) }
+    if gives_samples and demand * 3 >= town.appetite * block_pounds * 2 {
+      return :raise_price(town)
+    }
+  }
 
   // A few blocks aren't worth the trouble of keeping.
   if port.stack.pounds() < 20 * block_pounds { return none }
   if port.building == :quay and game.refusal(:build(town)) is none { return :build_shed(town) }
+  if port.has_agent { return none }
   if is_sprawling(port) { return :restack(town) }
   if game.refusal(:add_sawdust(town)) is none { :add_sawdust(town) } else { none }
 }

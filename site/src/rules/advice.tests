@@ -107,3 +107,15 @@ test "the clerk can still urge a ship in February 1815" {
   game.carry_out(:sail(0))
   expect advice_for(game) == :expand
 }
+
+test "the clerk leaves an agent's town to him, apart from building there" {
+  var game = Game(1)
+  for order in [Order.cut(9), :set_pricing(:havana, :dear)] { game.carry_out(order) }
+  for town in [Town.boston, :havana] { game.carry_out(:set_agent(town, true)) }
+  expect advice_for(game) == :sail(0)
+  game.carry_out(:sail(0))
+  game.pass_month()
+  expect advice_for(game) == :build_shed(:havana)
+  game.carry_out(:build(:havana))
+  expect advice_for(game) == :let_time_pass
+}

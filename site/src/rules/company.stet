@@ -75,6 +75,7 @@ pub fn Company.carry_out(edit self, order: Order, date: Date) {
     :add_sawdust(town) => @ports[Int(town)].sawdust = @port(town).sawdust.thicker()
     :build(town) => @ports[Int(town)].enlarge()
     :set_pricing(town, pricing) => @ports[Int(town)].market.pricing = pricing
+    :set_agent(town, is_hired) => @ports[Int(town)].has_agent = is_hired
     :buy_ship(rig) => @ships.push(Ship(rig))
     :set_plan(ship, plan) => @ships[ship].plan = plan
     :sail(ship) => @ships[ship].load_and_sail(edit @ports[Int(Town.boston)].stack)
@@ -82,7 +83,8 @@ pub fn Company.carry_out(edit self, order: Order, date: Date) {
   }
 }
 
-// You get the ship, building, sawdust or price that you ordered, and no other order changes them.
+// You get the ship, building, sawdust, price or agent that you ordered, and no other order changes
+// them.
 pub spec fn is_delivered(order: Order, before: Company, after: Company) -> Bool {
   new_rigs = if order is :buy_ship(rig) { [rig] } else { [] }
   after.ships.map(ship => ship.rig) == before.ships.map(ship => ship.rig) + new_rigs
@@ -97,6 +99,10 @@ spec fn is_fitted_as_ordered(order: Order, before: Port, after: Port) -> Bool {
     and after.market.pricing == match order {
       :set_pricing(named, pricing) if named == town => pricing
       else => before.market.pricing
+    }
+    and after.has_agent == match order {
+      :set_agent(named, is_hired) if named == town => is_hired
+      else => before.has_agent
     }
 }
 

@@ -37,6 +37,7 @@ pub Game is Json
 
 pub fn Game.new(seed: Int) -> Game {
   claim result.month() == 0 and result.company.cut == 0
+  claim every port in result.company.ports { not port.has_agent }
   claim every port in result.company.ports { port.town == :boston or port.market.demand == 0 }
 
   winters = draw_winters(seed)

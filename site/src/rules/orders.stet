@@ -8,6 +8,7 @@ import ./stack { block_pounds }
 import ./town { Town }
 
 pub const crew_wages = 25
+pub const agents_wage = 10
 pub const max_ships = 6
 
 // A ship is named by its place in the fleet.
@@ -18,6 +19,7 @@ pub type Order =
   | add_sawdust(Town)
   | build(Town)
   | set_pricing(Town, Pricing)
+  | set_agent(Town, Bool)
   | buy_ship(Rig)
   | set_plan(Int, Plan)
   | sail(Int)
@@ -31,6 +33,7 @@ pub table Refusal | reason: Str {
   store_is_full   | "There's no room for more ice."
   no_ice          | "There's no ice in Boston to load."
   fleet_is_full   | "Your wharf has no berth for another ship."
+  left_to_agent   | "Your agent here sets the price and stacks the ice."
   game_is_over    | "The books are closed."
   impossible      | "That can't be done now."
 }
@@ -54,6 +57,7 @@ pub fn Order.cost(self, company: Company) -> Int {
     :buy_ship(rig) => rig.cost
     :sail(ship) => company.ships[ship].fare(company.port(:boston).stack)
     :restack(_, _) | :move_block(_, _, _) | :set_pricing(_, _) | :set_plan(_, _) | :recall(_) => 0
+    :set_agent(_, _) => 0
   }
 }
 
@@ -65,6 +69,14 @@ pub fn Order.refusal(self, company: Company, date: Date) -> Refusal? {
       and self is not :cut(_)
   }
 
+  // An agent's town takes no order for its price, stacking or blocks, and he blocks nothing else.
+  claim (result == :left_to_agent) == match self {
+    :set_pricing(town, _) | :restack(town, _) | :move_block(town, _, _) =>
+      company.port(town).has_agent
+    else => false
+  }
+
+  if @is_left_to_agent(company) { return :left_to_agent }
   if not @makes_sense(company) { return :impossible }
   store = company.port(:boston).stack
   match self {
@@ -76,6 +88,14 @@ pub fn Order.refusal(self, company: Company, date: Date) -> Refusal? {
     _ if @cost(company) > company.cash => :no_money
     _ if @would_ruin(company) => :last_wages
     else => none
+  }
+}
+
+fn Order.is_left_to_agent(self, company: Company) -> Bool {
+  match self {
+    :restack(town, _) | :move_block(town, _, _) | :set_pricing(town, _) =>
+      company.port(town).has_agent
+    else => false
   }
 }
 
@@ -91,7 +111,7 @@ fn Order.makes_sense(self, company: Company) -> Bool {
     :move_block(town, from, to) => company.port(town).stack.can_move_block(from, to)
     :add_sawdust(town) => company.port(town).takes_sawdust()
     :build(town) => company.port(town).building.next() is not none
-    :set_pricing(_, _) | :buy_ship(_) => true
+    :set_pricing(_, _) | :set_agent(_, _) | :buy_ship(_) => true
     :set_plan(ship, plan) => plan.tons <= (company.ships.get(ship)?.rig.room.blocks() else 0)
     :sail(ship) => company.ships.get(ship)?.leg == :docked
     :recall(ship) => company.ships.get(ship)?.leg == :anchored

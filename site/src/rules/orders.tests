@@ -92,3 +92,17 @@ test "ice that's cut later is stacked within the chosen footprint, which may be 
   company = after([:restack(:boston, Footprint { length: side, width: side }), :cut(1)])
   expect company.port(:boston).stack.exposed_faces() == faces
 }
+
+test "an agent's town refuses orders for its price, stacking and blocks, and takes the rest" {
+  (order, refusal): (Order, Refusal?) = each(
+    (:set_pricing(:havana, :fair), :left_to_agent),
+    (:restack(:havana, Footprint { length: 2, width: 2 }), :left_to_agent),
+    (:move_block(:boston, 0, 1), :left_to_agent),
+    (:set_pricing(:rio, :fair), none),
+    (:add_sawdust(:boston), none),
+    (:build(:havana), none),
+    (:set_agent(:havana, false), none),
+  )
+  company = after([:cut(1), :set_agent(:boston, true), :set_agent(:havana, true)])
+  expect company.cash == 775 and order.refusal(company, january) == refusal
+}

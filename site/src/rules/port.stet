@@ -27,6 +27,7 @@ pub data Port {
   footprint: Footprint,
   sawdust: Sawdust = :bare,
   market: Market,
+  has_agent: Bool = false,
 }
 
 pub Port is Json

@@ -48,10 +48,11 @@ pub view MarketStall(port: Port) {
     <div class="segmented" role="group" aria-label="Price">
       for pricing in Pricing.all {
         price = pricing.price(port.town, session.date)
+        refusal = session.game.refusal(:set_pricing(port.town, pricing))
         <button
           aria-pressed={port.market.pricing == pricing}
-          disabled={session.game.is_over()}
-          data-tip={effect(pricing)}
+          disabled={refusal is not none}
+          data-tip={refusal?.reason else effect(pricing)}
           on.click={session.give(:set_pricing(port.town, pricing))}
         >
           {pricing.label}

@@ -1,10 +1,12 @@
 // One port at a time: its picture, its store and its market.
 import widgets/tabs
+import ../rules/orders { Refusal }
 import ../rules/port { Port }
 import ../rules/room { Footprint, Side }
 import ../rules/town { Town }
 import ../session
 import ../words { percent, tons }
+import ./agent_switch { AgentSwitch, wage_label }
 import ./market_stall { MarketStall }
 import ./order_button { OrderButton }
 import ./pond { Pond }
@@ -26,10 +28,18 @@ pub view PortPanel() {
     <tabs.Panel id="ports">
       <YardCanvas key={session.town.name} town={session.town}/>
       if session.town == :boston and session.date.is_cutting_season() { <Pond/> }
+      <Agency key={session.town.name} port={@port}/>
       <Store key={session.town.name} port={@port}/>
       <MarketStall port={@port}/>
     </tabs.Panel>
   </section>
+}
+
+view Agency(port: Port) {
+  <div class="controls agency">
+    <label><AgentSwitch town={port.town}/>"Agent, {wage_label}"</label>
+    if port.has_agent { <p class="muted">{Refusal.left_to_agent.reason}</p> }
+  </div>
 }
 
 view Store(port: Port) {
@@ -58,6 +68,7 @@ view Store(port: Port) {
 view Stacking(port: Port) {
   // Winter hides the cost of a sprawling stack, so this shows what the year's worst heat would do.
   live melted_in_summer = port.melt_at(port.town.hottest)
+  live refusal = session.game.refusal(:restack(port.town, port.footprint))
 
   fn restack(length: Side, width: Side) {
     session.give(:restack(port.town, Footprint { length, width }))
@@ -68,12 +79,14 @@ view Stacking(port: Port) {
       label="Length"
       side={port.footprint.length}
       most={port.stack.room.length}
+      refusal={@refusal}
       on.slide={restack(value, port.footprint.width)}
     />
     <SideSlider
       label="Width"
       side={port.footprint.width}
       most={port.stack.room.width}
+      refusal={@refusal}
       on.slide={restack(port.footprint.length, value)}
     />
     <p class="summer">
@@ -88,7 +101,7 @@ view Stacking(port: Port) {
   </div>
 }
 
-view SideSlider(label: Str, side: Side, most: Side, on.slide: Side) {
+view SideSlider(label: Str, side: Side, most: Side, refusal: Refusal?, on.slide: Side) {
   <label class="slider">
     <span>"{label} {side}"</span>
     <input
@@ -97,7 +110,8 @@ view SideSlider(label: Str, side: Side, most: Side, on.slide: Side) {
       min="1"
       max={most}
       value={side}
-      disabled={session.game.is_over()}
+      disabled={refusal is not none}
+      data-tip={refusal?.reason}
       on.input={on.slide(value)}
     />
   </label>

@@ -6,6 +6,7 @@ import ../pictures/pen { Pen, Point, pen_for, sharpness }
 import ../pictures/scenery { draw_scenery }
 import ../pictures/tongs { draw_carried_block, draw_pointed_pile }
 import ../pictures/yard { draw_yard }
+import ../rules/orders { Refusal }
 import ../rules/town { Town }
 import ../session
 import ../words { tons }
@@ -55,7 +56,7 @@ pub view YardCanvas(town: Town) {
 
   fn lift() {
     square = @pointed else return
-    if @port.stack.piles[square] > 0 { @lifted = square }
+    if @port.stack.piles[square] > 0 and not @port.has_agent { @lifted = square }
   }
 
   fn set_down() {
@@ -63,9 +64,9 @@ pub view YardCanvas(town: Town) {
     session.give(:move_block(town, from, @pointed else return))
   }
 
-  // The block that was lifted may have melted or been shipped.
+  // The block that was lifted may have melted, been shipped or been left to an agent.
   task let_go_when_the_stack_changes {
-    restart on @port.stack
+    restart on @port.stack, @port.has_agent
 
     @lifted = none
   }
@@ -76,7 +77,11 @@ pub view YardCanvas(town: Town) {
     draw_yard(pen, session.before.port(town), @port, session.date, session.progress, seconds)
     square = @pointed else return
     if session.game.is_over() { return }
-    if @lifted is some(from) and from != square {
+    if @port.has_agent {
+      if @cursor is not none or @port.stack.piles[square] > 0 {
+        draw_pointed_pile(pen, @port.stack, square, Refusal.left_to_agent.reason)
+      }
+    } else if @lifted is some(from) and from != square {
       draw_carried_block(pen, @port.stack, from, square)
     } else if @cursor is not none {
       hint = if @lifted is none {

@@ -98,3 +98,13 @@ test "a block is let go if months melt it while the keys carry it" {
   carry_by_keys(tab, ["right", "n", "n", "n"])
   expect faces(tab) == "105"
 }
+
+test "neither a drag nor the keys move a block in an agent's town" {
+  tab = with_cube()
+  tab.click("Agent, $10 a month")
+  carry(tab, on_middle_pile(4), front_corner)
+  tab.pointer_up()
+  tab.press_in("Crews", "shift+tab")
+  carry_by_keys(tab, ["right"])
+  expect faces(tab) == "105"
+}
