@@ -23,6 +23,14 @@ pub fn Room.fits(self, footprint: Footprint) -> Bool {
   footprint.length <= @length and footprint.width <= @width
 }
 
+// Every footprint that fits.
+pub fn Room.footprints(self) -> List<Footprint> {
+  List.filled_by(@squares(), square => {
+    (x, y) = @position(square)
+    Footprint { length: x + 1, width: y + 1 }
+  })
+}
+
 pub fn Room.square_at(self, x: Int, y: Int) -> Int? {
   if 0 <= x < @length and 0 <= y < @width { y * @length + x } else { none }
 }

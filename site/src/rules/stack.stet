@@ -201,6 +201,34 @@ pub fn Stack.restack(edit self, footprint: Footprint) {
   _ = @stow(@take_out(@pounds()), footprint)
 }
 
+// The footprint that would expose the fewest faces. Ties go to the greater area, and then to the
+// shorter length.
+pub fn Stack.best_footprint(self) -> Footprint {
+  best =
+    @room.footprints().min_by(it => (@faces_if_restacked(it), -it.length * it.width, it.length))
+  best else panic("a floor has a square")
+}
+
+// This lays a whole ring at a time, since it's too slow to `restack` a vault in all 144 ways.
+fn Stack.faces_if_restacked(self, footprint: Footprint) -> Int {
+  rings = @room.rings(footprint)
+  var trial = Stack(@room), left = @pounds().ceil_div(block_pounds), ring = 0
+  while left > 0 {
+    var unlaid = rings.count(it => it == ring)
+    for square in 0..rings.size {
+      if rings[square] != ring { continue }
+      layers = min(left.ceil_div(unlaid), @room.height)
+      trial.piles[square] = layers * block_pounds
+      left -= layers
+      unlaid -= 1
+    }
+
+    ring += 1
+  }
+
+  trial.exposed_faces()
+}
+
 // Moves up to that much ice to another stack, as far as it's there and fits.
 pub fn Stack.move_to(edit self, edit other: Stack, pounds: Pounds, footprint: Footprint) {
   claim @weight() + other.weight() == old @weight() + old other.weight()

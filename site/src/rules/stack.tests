@@ -103,3 +103,31 @@ test "a ragged stack's faces match a count made block by block" (weights: List<u
 expect barn.snug_footprint(8) == Footprint { length: 2, width: 2 }
 expect barn.snug_footprint(40) == Footprint { length: 4, width: 4 }
 expect barn.snug_footprint(192) == barn.whole_floor()
+
+test "the quick count of a restack's faces is what restacking leaves" (room: Room, seed: u32) {
+  var stack = Stack(room)
+  _ = stack.stow(Int(seed) * 7919 % (room.blocks() * block_pounds + 1), room.whole_floor())
+  footprint = room.footprints()[Int(seed) % room.squares()]
+  promised = stack.faces_if_restacked(footprint)
+  stack.restack(footprint)
+  expect stack.exposed_faces() == promised
+}
+
+test "the best footprint has the fewest faces, then the greatest area, then the shortest length" {
+  // Every count of blocks in a shed, with a scrap for the last one.
+  room = Room { length: 6, width: 6, height: 4 }
+  var stack = Stack(room)
+  _ = stack.stow(each(0..144) * block_pounds + 1, room.whole_floor())
+  best = stack.best_footprint()
+  stack.restack(best)
+  fewest = stack.exposed_faces()
+  for length in 1..=6 {
+    for width in 1..=6 {
+      stack.restack(Footprint { length, width })
+      expect stack.exposed_faces() >= fewest
+      if stack.exposed_faces() > fewest { continue }
+      expect length * width <= best.length * best.width
+      if length * width == best.length * best.width { expect length >= best.length }
+    }
+  }
+}
