@@ -1,5 +1,6 @@
 // Everything that the player owns, and what a month does to it.
 import json { Json }
+import ./agent { is_only_minded, sawdust_worth, wage_due }
 import ./calendar { Date }
 import ./melting { Pounds }
 import ./news { News }
@@ -162,6 +163,26 @@ pub fn Company.repeat_voyages(edit self, date: Date) -> List<News> {
   }
 
   delays
+}
+
+// Agents work in the order of the tabs, so the nearer towns have the first call on the money.
+pub fn Company.let_agents_work(edit self, date: Date) {
+  claim is_agents_work(old self, self)
+
+  for i in 0..@ports.size {
+    spent = agent.work(edit @ports[i], @cash, date)
+    @cash -= spent
+  }
+}
+
+// Agents have minded their own towns, and taken just their wages and the price of their sawdust,
+// but none of the last $25. They've changed nothing else.
+pub spec fn is_agents_work(before: Company, after: Company) -> Bool {
+  after == Company { ..before, ports: after.ports, cash: after.cash }
+    and after.cash >= min(before.cash, 25)
+    and before.cash - after.cash
+      == after.ports.sum(wage_due) + after.ports.sum(sawdust_worth) - before.ports.sum(sawdust_worth)
+    and every i, port in before.ports { is_only_minded(port, after.ports[i]) }
 }
 
 pub fn Company.pass_month(edit self, date: Date) {

@@ -3,7 +3,7 @@ import json { Json }
 import ./calendar { Date, Month, Winter, draw_winters, last_month, years }
 import ./company {
   Company, has_paid_just_the_fares, has_same_custom, has_same_ice_if_abroad, ice_held, is_delivered,
-  is_earned, is_port_after_landings, is_ship_after_landings, is_untouched_if_away,
+  is_agents_work, is_earned, is_port_after_landings, is_ship_after_landings, is_untouched_if_away,
 }
 import ./news { News }
 import ./orders { Order, crew_wages }
@@ -127,11 +127,15 @@ pub fn Game.pass_month(edit self) {
   // A town's demand rises only in a month when that town has bought ice.
   claim every i, before in old @company.ports { is_earned(before, @company.ports[i]) }
 
-  // Once ships on Repeat have loaded, each port and ship passes one month in this year's weather.
+  // Ships on Repeat load, and then agents work.
   spec today = (old self).date()
   spec loaded = (old self).after_loading()
+  spec minded = (old self).after_agents()
+  claim if not (old self).is_over() { is_agents_work(loaded, minded) }
+
+  // After that, each port and ship passes one month in this year's weather.
   claim if not (old self).is_over() {
-    every i, port in loaded.ports {
+    every i, port in minded.ports {
       is_port_after_landings(port.after_month(today), @company.ports[i], loaded.ships)
     }
   }
@@ -155,15 +159,16 @@ pub fn Game.pass_month(edit self) {
     }
   }
 
-  // The month's takings come in, and nothing goes out but the fares of the ships on Repeat.
+  // The month's takings come in, and nothing goes out but Repeat's fares and what the agents took.
   claim if not (old self).is_over() {
     has_paid_just_the_fares(old @company, loaded)
-      and @company.cash - loaded.cash == @company.takings - old @company.takings
+      and @company.cash - minded.cash == @company.takings - old @company.takings
   }
 
   if @is_over() { return }
   before = copy @company
   delays = @company.repeat_voyages(@date())
+  @company.let_agents_work(@date())
   @company.pass_month(@date())
   @books.push(@entry())
   if @month() < last_month {
@@ -173,8 +178,8 @@ pub fn Game.pass_month(edit self) {
   }
 }
 
-// What this month will do in a port, once any ships with standing orders have loaded.
-pub fn Game.forecast(self, town: Town) -> Outcome { @after_loading().port(town).forecast(@date()) }
+// What this month will do in a port, once ships on Repeat have loaded and agents have worked.
+pub fn Game.forecast(self, town: Town) -> Outcome { @after_agents().port(town).forecast(@date()) }
 
 // The fair price at the height of the town's coming summer.
 pub fn Game.best_price(self, town: Town) -> Int {
@@ -187,7 +192,14 @@ pub fn Game.trial_voyage(self, ship: Ship) -> Landing {
   ship.trial_voyage(@company.port(:boston).stack, @date(), @expected_winter())
 }
 
-// The company once its ships on Repeat have sailed, which is how the month's weather finds it.
+// The company once its agents have worked too, which is how the month's weather finds it.
+pub fn Game.after_agents(self) -> Company {
+  var trial = @after_loading()
+  if not @is_over() { trial.let_agents_work(@date()) }
+  trial
+}
+
+// The company once its ships on Repeat have sailed.
 fn Game.after_loading(self) -> Company {
   claim every i, before in @company.ports { has_same_custom(before, result.ports[i]) }
 

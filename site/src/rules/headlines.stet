@@ -26,6 +26,7 @@ fn told_of(town: Town, news: News) -> News? {
     :habit_at_risk(_) => :habit_at_risk(town)
     :stall_closed(_) => :stall_closed(town)
     :habit_broken(_) => :habit_broken(town)
+    :agent_quit(_) => :agent_quit(town)
     :winter(_) | :mild_winter_ahead | :last_month_to_cut | :boston_needs_ice => none
     :landed(_, _) | :awaits_orders(_) | :unpaid(_) => none
   }

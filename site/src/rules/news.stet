@@ -20,6 +20,7 @@ pub type News =
   | stall_closed(Town)
   | boston_needs_ice
   | habit_broken(Town)
+  | agent_quit(Town)
 
 pub News is Json
 
@@ -30,12 +31,12 @@ pub fn News.is_urgent(self) -> Bool {
     result
   }
 
-  // Nor does it go past the last month to cut.
-  claim if self is :last_month_to_cut { result }
+  // Nor does it go past the last month to cut, or an agent who has quit.
+  claim if self is :last_month_to_cut | :agent_quit(_) { result }
 
   match self {
     :winter(_) | :mild_winter_ahead | :last_month_to_cut | :awaits_orders(_) => true
-    :habit_at_risk(_) | :stall_closed(_) | :boston_needs_ice => true
+    :habit_at_risk(_) | :stall_closed(_) | :boston_needs_ice | :agent_quit(_) => true
     :landed(_, _) | :unpaid(_) | :first_customers(_) | :ran_out(_) | :habit_broken(_) => false
   }
 }
@@ -74,6 +75,7 @@ fn from_port(before: Port, after: Port) -> List<News> {
   (had_habit, has_habit) = (before.market.demand > 0, after.market.demand > 0)
   town = after.town
   var news = List<News>()
+  if before.has_agent and not after.has_agent { news.push(:agent_quit(town)) }
   if has_habit and not had_habit { news.push(:first_customers(town)) }
   if had_habit and not has_habit { news.push(:habit_broken(town)) }
   if has_habit and after.stack.is_empty() and not before.stack.is_empty() {

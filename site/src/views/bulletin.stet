@@ -49,6 +49,8 @@ fn wording(headline: Headline) -> Text {
     :boston_needs_ice =>
       "Boston will have no ice by June, and may lose the habit. Cut ice now, and keep some."
     :habit_broken(_) => "After a summer without ice, {towns} {have} lost the habit."
+    :agent_quit(_) if are_several => "Your agents in {towns} have quit, for want of wages."
+    :agent_quit(_) => "Your agent in {towns} has quit, for want of wages."
   }
 }
 
