@@ -15,6 +15,9 @@ pub live has_lost_save = @saved.is_unreadable and @game.month() == 0
 pub live company = @game.company
 pub live date = @game.date()
 
+// The company as this month's customers will find it. Its prices are the ones that are marked.
+pub live minded = @game.after_agents()
+
 // The town whose port is on show.
 pub var town = Town.boston
 pub live forecast = @game.forecast(@town)

@@ -1,8 +1,9 @@
 import json
-import test_tabs { BrowserTab }
+import test_tabs { BrowserTab, css, wait }
 import ../helpers { figures, open_game, open_saved }
 import ../rules/game { Game }
 import ../rules/merchant { played }
+import ../rules/orders { Order }
 
 with test_tabs
 
@@ -44,4 +45,56 @@ test "a game that was saved before there were agents opens with none" {
   expect older != text and json.decode<Game>(older) == played(3)
   tab = open_saved(older)
   expect figures(tab)[0] == "April 1806" and not tab.is_checked(agent)
+}
+
+fn marked(tab: BrowserTab) -> List<Text> { tab.texts(css(`.market [aria-pressed="true"]`)) }
+
+fn store(tab: BrowserTab) -> List<Text> { tab.texts(css(".store dd")) }
+
+test "an agent's price is marked as soon as he's hired, and his work shows in February" {
+  var game = Game(1)
+  game.carry_out(:cut(15))
+  tab = open_game(game)
+  expect marked(tab) == ["Fair"] and tab.texts(css(".summer b")) == ["35%"]
+  tab.click(agent)
+  expect marked(tab) == ["Samples"] and tab.texts(css(".summer b")) == ["9%"]
+  tab.click(agent)
+  expect marked(tab) == ["Fair"]
+  for control in [agent, "Next month"] { tab.click(control) }
+  expect figures(tab)[1] == "$334" and store(tab)[1..3] == ["219", "Buried"]
+  expect (tab.value("Length"), tab.value("Width")) == ("7", "9")
+}
+
+test "the melt and the sales that are shown count on the agent's work" {
+  var game = Game(1)
+  game.carry_out(:cut(15))
+  for _ in 0..4 { game.pass_month() }
+  tab = open_game(game)
+  expect tab.is_visible("This month, 6 tons will sell for $18.")
+  expect store(tab) == ["256 tons of 405", "215", "Bare", "61.5 tons 24%"]
+  tab.click(agent)
+
+  // His samples draw a quarter of the possible 15 tons, besides the 6 that are in demand.
+  expect tab.is_visible("This month, 9.8 tons will sell for $9.")
+
+  // That leaves 190 buried faces, which lose 145 pounds each at 61 degrees.
+  expect store(tab) == ["256 tons of 405", "215", "Bare", "13.8 tons 5%"]
+  tab.click("Next month")
+  expect store(tab)[0] == "232 tons of 405"
+}
+
+test "Run stops when an agent quits, and he leaves his price behind" {
+  set_time_limit(120s)
+  var game = Game(1)
+  for order in [Order.buy_ship(:sloop), :cut(13), :set_agent(:boston, true)] {
+    game.carry_out(order)
+  }
+
+  game.pass_month()
+  tab = open_game(game)
+  tab.click("Run")
+  wait(4s)
+  expect figures(tab)[..2] == ["April 1806", "$28"]
+  expect tab.texts(css(".news .urgent")) == ["Your agent in Boston has quit, for want of wages."]
+  expect not tab.is_checked(agent) and marked(tab) == ["Samples"]
 }

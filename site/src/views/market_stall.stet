@@ -13,6 +13,8 @@ table effect(pricing: Pricing) -> Str {
   :closed  => "Keeps your ice for a hotter month, while customers drift away."
 }
 
+fn marked_price(port: Port) -> Pricing { session.minded.port(port.town).market.pricing }
+
 fn outlook(port: Port, date: Date) -> Text {
   if session.game.is_over() { return "The books are closed." }
   outcome = session.forecast
@@ -29,7 +31,7 @@ fn outlook(port: Port, date: Date) -> Text {
     return "It's {port.town.degrees(date)}°F, and nobody wants ice below {coolest_for_selling}°F."
   }
 
-  if port.market.pricing == :closed { return "You're keeping your ice, and selling none." }
+  if marked_price(port) == :closed { return "You're keeping your ice, and selling none." }
   "Nobody here has a use for ice. Try samples."
 }
 
@@ -50,7 +52,7 @@ pub view MarketStall(port: Port) {
         price = pricing.price(port.town, session.date)
         refusal = session.game.refusal(:set_pricing(port.town, pricing))
         <button
-          aria-pressed={port.market.pricing == pricing}
+          aria-pressed={marked_price(port) == pricing}
           disabled={refusal is not none}
           data-tip={refusal?.reason else effect(pricing)}
           on.click={session.give(:set_pricing(port.town, pricing))}

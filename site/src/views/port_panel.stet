@@ -66,8 +66,11 @@ view Store(port: Port) {
 }
 
 view Stacking(port: Port) {
-  // Winter hides the cost of a sprawling stack, so this shows what the year's worst heat would do.
-  live melted_in_summer = port.melt_at(port.town.hottest)
+  // Winter hides the cost of a sprawling stack, so this shows what the year's worst heat would do,
+  // once any agent has worked on it.
+  live minded = session.minded.port(port.town)
+  live stacked = if @minded.has_agent and not @minded.stack.is_empty() { @minded } else { port }
+  live melted_in_summer = @stacked.melt_at(port.town.hottest)
   live refusal = session.game.refusal(:restack(port.town, port.footprint))
 
   fn restack(length: Side, width: Side) {
@@ -94,7 +97,7 @@ view Stacking(port: Port) {
         "Ice is stacked within the chalk"
       } else {
         "At {port.town.hottest}°F it loses "
-        <b>{percent(@melted_in_summer, port.stack.pounds())}</b>
+        <b>{percent(@melted_in_summer, @stacked.stack.pounds())}</b>
         " a month"
       }
     </p>
