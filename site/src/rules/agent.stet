@@ -22,6 +22,22 @@ pub fn work(edit port: Port, cash: Dollars, date: Date) -> Dollars {
     port.has_agent == (old port).has_agent
   }
 
+  // He asks the price that the demand calls for. He only closes to keep a reserve for a habit, in a
+  // mild year, so he never keeps a summer's customers from their ice.
+  claim if has_work and cash >= 35 {
+    (demand, possible) = (port.market.demand, port.town.appetite * 2000)
+    month = date.month % 12
+    match port.market.pricing {
+      :dear => 3 * demand > 2 * possible
+      :fair => 3 * demand <= 2 * possible and 2 * demand > possible
+      :samples => 2 * demand <= possible
+      :closed => date.winter == :mild
+        and demand > 0
+        and not port.town.is_summer(date.month)
+        and if port.town == :rio { 2 <= month <= 10 } else { month <= 4 }
+    }
+  }
+
   if not port.has_agent or port.stack.is_empty() { return 0 }
   if cash - agents_wage < crew_wages {
     port.has_agent = false
@@ -31,6 +47,7 @@ pub fn work(edit port: Port, cash: Dollars, date: Date) -> Dollars {
   spent = pack(edit port, cash - agents_wage, date)
   restack(edit port)
   port.market.pricing = usual_pricing(port)
+  if needs_a_reserve(port, date) { port.market.pricing = :closed }
   agents_wage + spent
 }
 
@@ -89,4 +106,22 @@ fn usual_pricing(port: Port) -> Pricing {
   (demand, possible) = (port.market.demand, port.town.appetite * block_pounds)
   if demand * 3 > possible * 2 { return :dear }
   if demand * 2 > possible { :fair } else { :samples }
+}
+
+// Whether this month's trade, at the port's price, would cost a mild year's summer its last ice.
+fn needs_a_reserve(port: Port, date: Date) -> Bool {
+  if date.winter != :mild or port.market.demand == 0 { return false }
+
+  // The reserve is for a summer that begins later this year.
+  summer = port.town.end_of_summer(date.month) - 2
+  if summer <= date.month or summer / 12 != date.month / 12 { return false }
+  lasts_closed(port, date, summer)
+    and not lasts_closed(port.after_month(date), Date { ..date, month: date.month + 1 }, summer)
+}
+
+// Whether there would be ice as that month begins, if the stall stayed Closed and no ship came.
+fn lasts_closed(take port: Port, from: Date, until: Int) -> Bool {
+  port.market.pricing = :closed
+  for month in from.month..until { _ = port.pass_month(Date { ..from, month }) }
+  not port.stack.is_empty()
 }

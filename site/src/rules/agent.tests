@@ -109,3 +109,77 @@ test "an agent asks Fair above half of the possible demand, and Dear above two t
   _ = work(edit port, 999, january)
   expect port.market.pricing == pricing
 }
+
+// Nothing is done until that January, when 30 buried tons sail for an agent's shed in Havana.
+// Returns the game as each month of that year begins.
+fn year_in_havana(year: Int, crews: Int) -> List<Game> {
+  var game = Game(1)
+  for _ in 0..(year - 1806) * 12 { game.pass_month() }
+  plan = Plan { to: :havana, tons: 30, sawdust: :buried }
+  for order in [
+    Order.cut(crews),
+    :build(:havana),
+    :set_agent(:havana, true),
+    :set_plan(0, plan),
+    :sail(0),
+  ] {
+    game.carry_out(order)
+  }
+
+  var months = List<Game>()
+  for _ in 0..12 {
+    months.push(game)
+    game.pass_month()
+  }
+
+  months
+}
+
+fn havana(game: Game) -> Port { game.company.port(:havana) }
+
+test "in a mild year, an agent closes until June and saves the habit" {
+  months = year_in_havana(1809, 5)
+  expect havana(months[2]).market.bought == 17_500
+  expect months[2..=6].map(game => havana(game).market.pricing)
+    == [:samples, :closed, :closed, :closed, :samples]
+  june = months[5]
+  expect (havana(june).stack.pounds() + 100) / 200 == 64 and june.company.cash == 369
+  expect havana(months[6]).market.bought == 17_500 + havana(june).stack.pounds()
+  expect havana(months[8]).market.demand > 0
+}
+
+test "in a fair year, an agent sells out before summer and the habit is lost" {
+  months = year_in_havana(1808, 2)
+  expect months.all(game => havana(game).market.pricing != :closed)
+  expect not havana(months[3]).stack.is_empty() and havana(months[4]).stack.is_empty()
+  expect months[8].news.has(:habit_broken(:havana))
+}
+
+test "a reserve is kept from January to May, or March to November in Rio, and only for a habit" {
+  (town, demand, expected): (Town, Int, List<Int>) = each(
+    (:calcutta, 160_000, [0, 1, 2, 3, 4]),
+    (:rio, 100_000, [2, 3, 4, 5, 6, 7, 8, 9, 10]),
+    (:calcutta, 0, []),
+  )
+
+  // Some size of store is at risk in each of those months.
+  var closed = List<Int>()
+  for month in 0..12 {
+    for tons in 1..=144 by 5 {
+      var port = shed(town, tons * 2000, demand: demand)
+      _ = work(edit port, 999, Date { month: 36 + month, winter: :mild })
+      if port.market.pricing == :closed and not closed.has(month) { closed.push(month) }
+    }
+  }
+
+  expect closed == expected
+}
+
+test "an agent doesn't close for ice that would melt anyway, or that will outlast the month's trade" {
+  // In May, samples take 18.75 tons, and a bare face loses half a ton.
+  (tons, sawdust, pricing): (Int, Sawdust, Pricing) =
+    each((10, :bare, :samples), (10, :buried, :closed), (60, :buried, :samples))
+  var port = Port { ..shed(:havana, tons * 2000, demand: 20_000), sawdust }
+  _ = work(edit port, 999, Date { month: 40, winter: :mild })
+  expect port.market.pricing == pricing
+}
