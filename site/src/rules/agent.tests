@@ -144,6 +144,7 @@ test "in a mild year, an agent closes until June and saves the habit" {
     == [:samples, :closed, :closed, :closed, :samples]
   june = months[5]
   expect (havana(june).stack.pounds() + 100) / 200 == 64 and june.company.cash == 369
+  expect not june.news.has(:stall_closed(:havana)) and not june.news.has(:habit_at_risk(:havana))
   expect havana(months[6]).market.bought == 17_500 + havana(june).stack.pounds()
   expect havana(months[8]).market.demand > 0
 }

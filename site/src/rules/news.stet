@@ -64,7 +64,7 @@ pub fn between(before: Company, after: Company, date: Date) -> List<News> {
   if must_cut_for_boston(after, date) { news.push(:boston_needs_ice) }
   for i, port in after.ports {
     if is_last_chance(after, port.town, date) { news.push(:habit_at_risk(port.town)) }
-    if must_open(port, date) { news.push(:stall_closed(port.town)) }
+    if must_open(after, port.town, date) { news.push(:stall_closed(port.town)) }
     news.append(from_port(before.ports[i], port))
   }
 
@@ -92,21 +92,38 @@ fn is_last_chance(company: Company, town: Town, date: Date) -> Bool {
   if arrival >= last_month or not town.is_end_of_summer(arrival) { return false }
 
   // Ice that's in store or on its way counts only if it lasts into the summer.
-  var trial = copy company
-  for month in date.month..=arrival {
-    if town.is_summer(month) and not trial.port(town).stack.is_empty() { return false }
+  if not has_summer_ice(company, town, date, with_repeats: false) { return true }
+
+  // If it lasts by an agent's care, Repeat's fares may leave too little to pay him.
+  company.port(town).has_agent and not has_summer_ice(company, town, date, with_repeats: true)
+}
+
+// Whether some month of the town's summer would begin with ice in its store.
+fn has_summer_ice(take trial: Company, town: Town, date: Date, with_repeats: Bool) -> Bool {
+  for month in date.month..=town.end_of_summer(date.month) {
+    if town.is_summer(month) and not trial.port(town).stack.is_empty() { return true }
+    if with_repeats { _ = trial.repeat_voyages(Date { ..date, month }) }
+    trial.let_agents_work(Date { ..date, month })
     trial.pass_month(Date { ..date, month })
   }
 
-  true
+  false
 }
 
 // Whether a Closed stall is keeping the town's ice from it, in a summer that would break its habit.
-fn must_open(port: Port, date: Date) -> Bool {
-  (town, market) = (port.town, port.market)
+fn must_open(company: Company, town: Town, date: Date) -> Bool {
+  port = company.port(town)
+  market = port.market
   if not town.is_summer(date.month) or town.end_of_summer(date.month) >= last_month { return false }
   if market.demand == 0 or market.had_ice_this_summer { return false }
-  market.pricing == :closed and not port.stack.is_empty()
+  if market.pricing != :closed or port.stack.is_empty() { return false }
+  if not port.has_agent { return true }
+
+  // An agent will open it, unless he's about to quit or Repeat leaves him no ice.
+  var trial = copy company
+  _ = trial.repeat_voyages(date)
+  trial.let_agents_work(date)
+  trial.port(town).market.pricing == :closed
 }
 
 // Whether it's February, and a crew can be sent.
@@ -122,6 +139,7 @@ fn must_cut_for_boston(company: Company, date: Date) -> Bool {
   var trial = copy company
   for month in date.month..date.month + 4 {
     _ = trial.repeat_voyages(Date { ..date, month })
+    trial.let_agents_work(Date { ..date, month })
     trial.pass_month(Date { ..date, month })
   }
 

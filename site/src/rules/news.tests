@@ -1,3 +1,4 @@
+import json
 import ./game { Game }
 import ./ship { Plan }
 
@@ -95,4 +96,64 @@ test "February is the last month to cut, if there's room for a crew's ice and mo
   }
 
   expect told == if is_told { [1] } else { [] }
+}
+
+fn with_cash(game: Game, cash: Int) -> Game {
+  text = json.encode(game).replace("\"cash\":{game.company.cash}", "\"cash\":{cash}")
+  json.decode<Game>(text)
+}
+
+// The warnings that this month would have begun with, had the company been as it is now.
+fn warnings(game: Game) -> List<News> { between(game.company, game.company, game.date()) }
+
+test "there's no warning of a Closed stall that an agent will open, unless he's about to quit" {
+  // He needs $35, after any fare of $70.
+  (cash, repeats, is_warned) =
+    each((35, false, false), (34, false, true), (105, true, false), (104, true, true))
+  var game = Game(1)
+  for order in [Order.cut(15), :set_pricing(:boston, :closed)] { game.carry_out(order) }
+  for _ in 0..5 { game.pass_month() }
+  game.carry_out(:set_agent(:boston, true))
+  game.carry_out(:set_plan(0, Plan { ..game.company.ships[0].plan, repeats }))
+  expect warnings(with_cash(game, cash)).has(:stall_closed(:boston)) == is_warned
+}
+
+test "Boston's warning counts the samples that its agent will give out in May" {
+  // Ten buried tons are left. May takes 6 at a fair price, or 9.75 as samples.
+  has_agent = each(false, true)
+  var game = Game(1)
+  for order in List.filled(3, Order.add_sawdust(:boston)) + [:cut(3)] { game.carry_out(order) }
+  game.carry_out(:set_plan(0, Plan { to: :havana, tons: 50, sawdust: :packed, repeats: true }))
+  game.carry_out(:set_agent(:boston, has_agent))
+  game.pass_month()
+  expect game.news.has(:boston_needs_ice) == has_agent
+}
+
+test "Calcutta's warning counts on its agent's reserve, unless Repeat's fares will cost him his place" {
+  var game = with_cash(Game(1), 5000)
+  for _ in 0..24 { game.pass_month() }
+  for order in [Order.cut(16), :build(:calcutta), :buy_ship(:brig)] { game.carry_out(order) }
+  for _ in 0..3 { game.carry_out(:add_sawdust(:boston)) }
+  game.carry_out(:set_pricing(:boston, :closed))
+  game.carry_out(:set_plan(1, Plan { to: :calcutta, tons: 140, sawdust: :buried }))
+
+  // The cargo lands in February 1809, a mild year, when there's a little more to cut.
+  for month in 24..38 {
+    if month == 32 { game.carry_out(:sail(1)) }
+    if month == 37 {
+      game.carry_out(:cut(5))
+      game.carry_out(:set_agent(:calcutta, true))
+    }
+
+    game.pass_month()
+  }
+
+  (has_agent, repeats, is_warned) =
+    each((true, false, false), (false, false, true), (true, true, true))
+  game = with_cash(game, 80)
+  game.carry_out(:set_agent(:calcutta, has_agent))
+  game.carry_out(:set_plan(0, Plan { to: :havana, tons: 6, sawdust: :bare, repeats }))
+  expect warnings(game).has(:habit_at_risk(:calcutta)) == is_warned
+  for _ in 38..44 { game.pass_month() }
+  expect game.news.has(:habit_broken(:calcutta)) == is_warned
 }

@@ -16,7 +16,7 @@ fn any_order(edit rng: random.Rng, game: Game) -> Order {
   town = Town.all[rng.below(Town.all.size)]
   room = game.company.port(town).stack.room
   ship = rng.below(game.company.ships.size)
-  match rng.below(12) {
+  match rng.below(13) {
     0 | 1 => :cut(crews_available(game.company, game.date()))
     2 => :restack(town, Footprint {
       length: 1 + rng.below(room.length),
@@ -28,6 +28,7 @@ fn any_order(edit rng: random.Rng, game: Game) -> Order {
     6 => :set_pricing(town, Pricing.all[rng.below(Pricing.all.size)])
     7 | 8 => :set_plan(ship, any_plan(edit rng, game.company.ships[ship].rig))
     9 | 10 => :sail(ship)
+    11 => :set_agent(town, rng.chance(0.5))
     else => :recall(ship)
   }
 }
@@ -60,7 +61,21 @@ fn each_month(seed: Int, check: fn(Game, Game)) {
   expect game.month() > 60 and game.company.sold() > 0
 }
 
-test "each town buys what its forecast said, and the cash is the takings less the fares" (
+// The wage of each agent who had ice to mind once the ships had loaded, and the sawdust he bought.
+fn agents_bills(before: Game, after: Game) -> Int {
+  var loaded = copy before.company, bills = 0
+  _ = loaded.repeat_voyages(before.date())
+  minded = before.after_agents()
+  for i, port in loaded.ports {
+    if not after.company.ports[i].has_agent or port.stack.is_empty() { continue }
+    layers = minded.ports[i].sawdust.layers - port.sawdust.layers
+    bills += 10 + layers * port.cost_of_sawdust()
+  }
+
+  bills
+}
+
+test "each town buys what its forecast said, and the cash is the takings less fares and agents" (
   seed: Int,
 ) {
   each_month(seed, (before, after) => {
@@ -79,7 +94,7 @@ test "each town buys what its forecast said, and the cash is the takings less th
     }
 
     expect after.company.takings == before.company.takings + takings
-    expect after.company.cash == before.company.cash + takings - fares
+    expect after.company.cash == before.company.cash + takings - fares - agents_bills(before, after)
   })
 }
 
@@ -120,7 +135,10 @@ fn is_lost_unless_a_ship_sails(take game: Game, town: Town, months: Int) -> Bool
       return not game.company.port(town).market.had_ice_this_summer
     }
 
-    if town.is_summer(game.month()) { game.carry_out(:set_pricing(town, :fair)) }
+    if town.is_summer(game.month()) and not game.company.port(town).has_agent {
+      game.carry_out(:set_pricing(town, :fair))
+    }
+
     for i, ship in copy game.company.ships {
       game.carry_out(:set_plan(i, Plan { ..ship.plan, repeats: false }))
     }
@@ -156,6 +174,11 @@ test "there's a warning when it's the spring's samples that will use up Calcutta
 fn is_lost_if_kept_closed(game: Game, town: Town) -> Bool {
   var port = copy game.company.port(town)
   if port.market.demand == 0 or port.market.pricing != :closed { return false }
+
+  // It isn't kept Closed if an agent opens it this month.
+  var next = copy game
+  next.pass_month()
+  if next.company.port(town).market.pricing != :closed { return false }
   for month in game.month()..120 {
     _ = port.pass_month(Date { ..game.date(), month })
     if town.is_end_of_summer(month) { return port.market.demand == 0 }
