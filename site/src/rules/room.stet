@@ -47,6 +47,27 @@ pub fn Room.rings(self, footprint: Footprint) -> List<Int> {
   List.filled_by(@squares(), square => @steps_outside(footprint, square))
 }
 
+// How high each pile stands, once that many blocks have been laid ring by ring on an empty floor.
+pub fn Room.heights(self, blocks: Int, footprint: Footprint) -> List<Int> {
+  require blocks <= @blocks()
+
+  rings = @rings(footprint)
+  var heights = List.filled(rings.size, 0), left = blocks, ring = 0
+  while left > 0 {
+    var unlaid = rings.count(it => it == ring)
+    for square in 0..rings.size {
+      if rings[square] != ring { continue }
+      heights[square] = min(left.ceil_div(unlaid), @height)
+      left -= heights[square]
+      unlaid -= 1
+    }
+
+    ring += 1
+  }
+
+  heights
+}
+
 fn Room.steps_outside(self, footprint: Footprint, square: Int) -> Int {
   (x, y) = @position(square)
   (left, back) = @corner(footprint)

@@ -209,24 +209,20 @@ pub fn Stack.best_footprint(self) -> Footprint {
   best else panic("a floor has a square")
 }
 
-// This lays a whole ring at a time, since it's too slow to `restack` a vault in all 144 ways.
+// It's too slow to `restack` a vault in all 144 ways, so this only works out the piles' heights.
 fn Stack.faces_if_restacked(self, footprint: Footprint) -> Int {
-  rings = @room.rings(footprint)
-  var trial = Stack(@room), left = @pounds().ceil_div(block_pounds), ring = 0
-  while left > 0 {
-    var unlaid = rings.count(it => it == ring)
-    for square in 0..rings.size {
-      if rings[square] != ring { continue }
-      layers = min(left.ceil_div(unlaid), @room.height)
-      trial.piles[square] = layers * block_pounds
-      left -= layers
-      unlaid -= 1
-    }
+  heights = @room.heights(@pounds().ceil_div(block_pounds), footprint)
+  var faces = 0
+  for square, height in heights {
+    if height == 0 { continue }
+    to_left = if square % @room.length == 0 { 0 } else { heights[square - 1] }
+    behind = if square < @room.length { 0 } else { heights[square - @room.length] }
 
-    ring += 1
+    // Each step up from the left or from behind has a step down further on.
+    faces += 1 + 2 * (max(0, height - to_left) + max(0, height - behind))
   }
 
-  trial.exposed_faces()
+  faces
 }
 
 // Moves up to that much ice to another stack, as far as it's there and fits.
