@@ -68,7 +68,7 @@ button.icy .cost { color: #7a4a00 }
 
 .game main, .bulletin { display: grid; grid-template-columns: minmax(0, 4fr) minmax(0, 3fr); gap: 12px; align-items: start }
 
-.port { position: sticky; top: 60px }
+.port { position: sticky; top: 60px; scroll-margin-top: 7.5rem }
 .port [role="tablist"] { gap: 0; margin: 0; padding-inline: 6px }
 .port [role="tab"] { flex: 1 0 auto; justify-content: center; padding-inline: 6px }
 .port [role="tabpanel"] { margin: 0; padding: 0 }
@@ -86,7 +86,7 @@ button.icy .cost { color: #7a4a00 }
 .market progress { flex: 1; width: 4rem }
 .market .segmented { display: flex; flex-wrap: wrap; width: 100% }
 .market .segmented button { flex: 1 1 auto; padding-inline: 6px }
-.market [aria-pressed="true"] { box-shadow: inset 0 0 0 1px var(--amber) }
+.market [aria-pressed="true"] { box-shadow: inset 0 0 0 1px var(--amber); opacity: 1 }
 
 .at-sea { display: grid; grid-template-columns: minmax(0, 1fr); gap: 12px }
 #yard { touch-action: none }
@@ -102,6 +102,10 @@ button.icy .cost { color: #7a4a00 }
 .whereabouts { flex: 1 1 12rem }
 .shipyard { padding: 10px 14px }
 .clock .run { min-width: 6em }
+
+.towns { --row-background: var(--panel) }
+.towns :is(th, td):first-child { padding-inline-start: 14px }
+.towns > p { padding: 10px 14px }
 
 /* The bulletin only grows for news that wouldn't fit, so the controls under it seldom move. */
 .bulletin { align-items: stretch; margin-bottom: 12px; font: 1.08rem/1.3 var(--font-heading) }
@@ -166,5 +170,10 @@ dialog.help { width: min(40rem, 100vw - 2rem); max-width: none }
   .balance div + div { padding-inline-start: 1.1rem }
   .balance div + div::before { left: 0.3rem; font-size: 0.85rem }
   .pond button { width: 100% }
+  .towns :is(th, td) { padding-inline: 3px; font-size: 0.85rem; white-space: normal }
+  .towns :is(th, td):first-child { padding-inline-start: 8px }
+  .towns :is(th, td):nth-child(5) { padding-inline-start: 10px }
+  .towns .link { font-size: inherit; text-align: start; white-space: normal }
+  .towns .cost { display: block }
   #chart { min-width: 660px }
 }

@@ -10,6 +10,7 @@ import ./views/help { Help }
 import ./views/ledger { Ledger }
 import ./views/masthead { Masthead }
 import ./views/port_panel { PortPanel }
+import ./views/town_table { TownTable }
 
 var shows_help = false
 var listener = shortcuts.Listener()
@@ -40,6 +41,7 @@ view Page() {
       <div class="at-sea">
         <section class="panel sideways" aria-label="The chart"><ChartCanvas/></section>
         <Fleet/>
+        <TownTable/>
       </div>
       <PortPanel/>
       <Ledger/>

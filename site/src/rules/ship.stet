@@ -191,6 +191,14 @@ pub spec fn Ship.is_due_at(self, town: Town) -> Bool {
   }
 }
 
+// The town that she's making for, or lying in.
+pub fn Ship.bound_for(self) -> Town {
+  match @leg {
+    :outbound | :anchored => @voyage.to
+    :homebound | :docked => :boston
+  }
+}
+
 pub fn Ship.harbor(self) -> Town? {
   match @leg {
     :docked => :boston

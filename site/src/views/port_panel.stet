@@ -15,7 +15,7 @@ import ./yard_canvas { YardCanvas }
 pub view PortPanel() {
   live port = session.company.port(session.town)
 
-  <section class="panel port" aria-label="Ports">
+  <section id="port" class="panel port" aria-label="Ports">
     <tabs.Tabs
       id="ports"
       aria-label="Towns"
