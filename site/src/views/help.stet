@@ -1,5 +1,6 @@
 import widgets/dialog
 import widgets/shortcuts { Command }
+import ../rules/orders { agents_wage, crew_wages }
 import ../words { dollars }
 import ./ending { kings_fortune }
 
@@ -33,6 +34,10 @@ pub view Help(on.close) {
     <p>
       <b>"Teach "</b>
       "each town with cheap samples, and then raise the price. Ice is worth most in the hottest months. If a town gets none from June to August, it forgets the habit entirely. Rio's summer is December to February."
+    </p>
+    <p>
+      <b>"Hire "</b>
+      "an agent in any town, for {dollars(agents_wage)} in each month when it has ice in store. He buys sawdust for 20 tons or more, restacks, and raises the price as the habit spreads. In a mild year he closes the stall if that will save some ice for summer. The price and the stacking are his until you switch him off, and he never builds, cuts or sails. He won't take you below {dollars(crew_wages)}, and quits if his wage would."
     </p>
     <shortcuts.Sheet commands={@commands}/>
     <button class="primary" on.click={on.close()}>"Back to the ice"</button>
