@@ -179,9 +179,12 @@ pub fn Company.let_agents_work(edit self, date: Date) {
 // but none of the last $25. They've changed nothing else.
 pub spec fn is_agents_work(before: Company, after: Company) -> Bool {
   after == Company { ..before, ports: after.ports, cash: after.cash }
+    and ice_held(after.ports, after.ships) == ice_held(before.ports, before.ships)
     and after.cash >= min(before.cash, 25)
     and before.cash - after.cash
-      == after.ports.sum(wage_due) + after.ports.sum(sawdust_worth) - before.ports.sum(sawdust_worth)
+      == after.ports.sum(wage_due)
+        + after.ports.sum(sawdust_worth)
+        - before.ports.sum(sawdust_worth)
     and every i, port in before.ports { is_only_minded(port, after.ports[i]) }
 }
 

@@ -136,7 +136,9 @@ pub fn Game.pass_month(edit self) {
   // After that, each port and ship passes one month in this year's weather.
   claim if not (old self).is_over() {
     every i, port in minded.ports {
-      is_port_after_landings(port.after_month(today), @company.ports[i], loaded.ships)
+      if port.after_month(today) returns later {
+        is_port_after_landings(later, @company.ports[i], loaded.ships)
+      }
     }
   }
 
@@ -149,6 +151,15 @@ pub fn Game.pass_month(edit self) {
   claim if not (old self).is_over() {
     every i, before in old @company.ports {
       @company.ports[i].market.follows_the_summer_rule(before.market, before.town, today.month)
+    }
+  }
+
+  // Each town buys what its forecast said, and its store loses just that and the forecast melt.
+  claim if not (old self).is_over() {
+    every i, port in minded.ports {
+      if (old self).forecast(port.town) returns shown {
+        is_as_forecast(shown, port, @company.ports[i], loaded.ships)
+      }
     }
   }
 
@@ -168,7 +179,9 @@ pub fn Game.pass_month(edit self) {
   if @is_over() { return }
   before = copy @company
   delays = @company.repeat_voyages(@date())
+  prove @company == loaded
   @company.let_agents_work(@date())
+  prove identical(@company, minded)
   @company.pass_month(@date())
   @books.push(@entry())
   if @month() < last_month {
@@ -179,7 +192,22 @@ pub fn Game.pass_month(edit self) {
 }
 
 // What this month will do in a port, once ships on Repeat have loaded and agents have worked.
-pub fn Game.forecast(self, town: Town) -> Outcome { @after_agents().port(town).forecast(@date()) }
+pub fn Game.forecast(self, town: Town) -> Outcome {
+  spec port = @after_agents().ports[Int(town)]
+  spec later = port.after_month(@date())
+  claim later.market.bought == port.market.bought + result.sold
+  claim later.stack.weight() == port.stack.weight() - result.sold - result.melted
+
+  @after_agents().port(town).forecast(@date())
+}
+
+// The store may hold more than was forecast, but only if one of those ships was due there.
+spec fn is_as_forecast(forecast: Outcome, before: Port, after: Port, ships: [Ship]) -> Bool {
+  left = before.stack.weight() - forecast.sold - forecast.melted
+  after.market.bought == before.market.bought + forecast.sold
+    and after.stack.weight() >= left
+    and (after.stack.weight() == left or any ship in ships { ship.is_due_at(before.town) })
+}
 
 // The fair price at the height of the town's coming summer.
 pub fn Game.best_price(self, town: Town) -> Int {

@@ -14,7 +14,11 @@ pub fn town_rows(company: Company, minded: Company) -> List<TownRow> {
   company.ports.map(port => TownRow {
     town: port.town,
     in_store: port.stack.pounds(),
-    aboard: company.ships.sum(ship => if ship.bound_for() == port.town { ship.hold.pounds() } else { 0 }),
+    aboard: company.ships.sum(ship => if ship.bound_for() == port.town {
+      ship.hold.pounds()
+    } else {
+      0
+    }),
     demand: port.market.demand,
     pricing: minded.port(port.town).market.pricing,
   })

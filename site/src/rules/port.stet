@@ -108,6 +108,9 @@ pub fn Port.after_month(take self, date: Date) -> Port {
 }
 
 pub fn Port.forecast(self, date: Date) -> Outcome {
+  claim @after_month(date).market.bought == @market.bought + result.sold
+  claim @after_month(date).stack.weight() == @stack.weight() - result.sold - result.melted
+
   var trial = copy self
   trial.pass_month(date)
 }

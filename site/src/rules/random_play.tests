@@ -8,6 +8,7 @@ import ./game { Game }
 import ./market { Pricing }
 import ./melting { Sawdust }
 import ./orders { Order, crews_available }
+import ./overview { town_rows }
 import ./room { Footprint }
 import ./ship { Plan, Rig }
 import ./town { Town }
@@ -79,11 +80,16 @@ test "each town buys what its forecast said, and the cash is the takings less fa
   seed: Int,
 ) {
   each_month(seed, (before, after) => {
-    var takings = 0, fares = 0
+    var takings = 0, fares = 0, melted = 0
     for i, port in before.company.ports {
       forecast = before.forecast(port.town)
       expect after.company.ports[i].market.bought == port.market.bought + forecast.sold
       takings += forecast.takings
+      melted += forecast.melted
+    }
+
+    for ship in before.after_agents().ships {
+      melted += ship.hold.pounds() - ship.after_month(before.date()).hold.pounds()
     }
 
     for i, ship in before.company.ships {
@@ -93,8 +99,19 @@ test "each town buys what its forecast said, and the cash is the takings less fa
       }
     }
 
+    expect after.company.melted == before.company.melted + melted
     expect after.company.takings == before.company.takings + takings
     expect after.company.cash == before.company.cash + takings - fares - agents_bills(before, after)
+  })
+}
+
+test "the table of towns has every pound of ice, and marks the prices that are then asked" (
+  seed: Int,
+) {
+  each_month(seed, (before, after) => {
+    rows = town_rows(before.company, before.after_agents())
+    expect rows.sum(row => row.in_store + row.aboard) == before.company.remaining()
+    expect rows.map(row => row.pricing) == after.company.ports.map(port => port.market.pricing)
   })
 }
 
