@@ -170,6 +170,11 @@ pub fn Company.let_agents_work(edit self, date: Date) {
   claim is_agents_work(old self, self)
 
   for i in 0..@ports.size {
+    invariant every j in 0..i { is_only_minded((old @ports)[j], @ports[j]) }
+    invariant every j in i..@ports.size { @ports[j] == (old @ports)[j] }
+    invariant (old @cash) - @cash
+      == @ports[..i].sum(wage_due) + @ports.sum(sawdust_worth) - (old @ports).sum(sawdust_worth)
+
     spent = agent.work(edit @ports[i], @cash, date)
     @cash -= spent
   }
