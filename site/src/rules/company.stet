@@ -78,6 +78,7 @@ pub fn Company.carry_out(edit self, order: Order, date: Date) {
     :set_pricing(town, pricing) => @ports[Int(town)].market.pricing = pricing
     :set_agent(town, is_hired) => @ports[Int(town)].has_agent = is_hired
     :buy_ship(rig) => @ships.push(Ship(rig))
+    :trade_ship(ship, rig) => @ships[ship].trade_for(rig)
     :set_plan(ship, plan) => @ships[ship].plan = plan
     :sail(ship) => @ships[ship].load_and_sail(edit @ports[Int(Town.boston)].stack)
     :recall(ship) => @ships[ship].turn_for_home()

@@ -21,6 +21,7 @@ pub type Order =
   | set_pricing(Town, Pricing)
   | set_agent(Town, Bool)
   | buy_ship(Rig)
+  | trade_ship(Int, Rig)
   | set_plan(Int, Plan)
   | sail(Int)
   | recall(Int)
@@ -55,6 +56,7 @@ pub fn Order.cost(self, company: Company) -> Int {
     :add_sawdust(town) => company.port(town).cost_of_sawdust()
     :build(town) => company.port(town).building.next()?.cost else 0
     :buy_ship(rig) => rig.cost
+    :trade_ship(ship, rig) => rig.cost - company.ships[ship].rig.cost / 2
     :sail(ship) => company.ships[ship].fare(company.port(:boston).stack)
     :restack(_, _) | :move_block(_, _, _) | :set_pricing(_, _) | :set_plan(_, _) | :recall(_) => 0
     :set_agent(_, _) => 0
@@ -112,6 +114,7 @@ fn Order.makes_sense(self, company: Company) -> Bool {
     :add_sawdust(town) => company.port(town).takes_sawdust()
     :build(town) => company.port(town).building.next() is not none
     :set_pricing(_, _) | :set_agent(_, _) | :buy_ship(_) => true
+    :trade_ship(ship, rig) => company.ships.get(ship)?.can_trade_for(rig) else false
     :set_plan(ship, plan) => plan.tons <= (company.ships.get(ship)?.rig.room.blocks() else 0)
     :sail(ship) => company.ships.get(ship)?.leg == :docked
     :recall(ship) => company.ships.get(ship)?.leg == :anchored

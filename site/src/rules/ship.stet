@@ -15,6 +15,8 @@ pub table Rig | label: Str | room: Room                               | cost: In
 
 pub Rig is Json
 
+pub fn Rig.is_larger_than(self, other: Rig) -> Bool { @room.blocks() > other.room.blocks() }
+
 pub type Destination = Town where it != :boston
 pub type Tons = Int where 1 <= it <= 350
 
@@ -70,6 +72,17 @@ pub fn Ship.new(rig: Rig) -> Ship {
 
   plan = Plan { to: :havana, tons: rig.room.blocks(), sawdust: :packed }
   Ship { rig, hold: Stack(rig.room), plan, voyage: plan }
+}
+
+pub fn Ship.can_trade_for(self, rig: Rig) -> Bool { @leg == :docked and rig.is_larger_than(@rig) }
+
+// The new ship takes over the old one's plan and landings, and any ice that's still aboard.
+pub fn Ship.trade_for(edit self, rig: Rig) {
+  require @can_trade_for(rig)
+
+  if @plan.tons == @rig.room.blocks() { @plan.tons = rig.room.blocks() }
+  @hold.move_into(rig.room, rig.room.snug_footprint(@hold.pounds().ceil_div(block_pounds)))
+  @rig = rig
 }
 
 // The wages there and back, and sawdust for what's aboard once she has loaded from that store.
