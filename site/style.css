@@ -100,6 +100,7 @@ button.icy .cost { color: #7a4a00 }
 .berth .controls { min-height: 30px }
 .berth .slider { min-width: 9rem }
 .whereabouts { flex: 1 1 12rem }
+.offers .controls { column-gap: 6px }
 .shipyard { padding: 10px 14px }
 .clock .run { min-width: 6em }
 

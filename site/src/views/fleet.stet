@@ -1,6 +1,6 @@
 // Each ship's whereabouts, and its orders for the next voyage.
 import ../rules/melting { Sawdust }
-import ../rules/orders { max_ships }
+import ../rules/orders { Order, max_ships }
 import ../rules/ship { Plan, Rig, Ship }
 import ../rules/town { Town }
 import ../session
@@ -40,7 +40,28 @@ view Berth(index: Int, ship: Ship) {
       }
     </div>
     <PlanFields ship={ship} on.plan={session.give(:set_plan(index, value))}/>
+    <TradeOffers index={index} ship={ship}/>
   </div>
+}
+
+view TradeOffers(index: Int, ship: Ship) {
+  // The largest comes first, so that it doesn't slide under the second click of a double click.
+  live offers = Rig.all.filter(rig => ship.can_trade_for(rig)).reversed()
+
+  if not @offers.is_empty() {
+    <div class="controls offers">
+      for rig in @offers {
+        order = Order.trade_ship(index, rig)
+        <div class="controls">
+          <OrderButton class="small" order={order} label="Trade for a {rig.label}"/>
+          // A phone shows no tooltip.
+          if session.game.refusal(order) is some(refusal) {
+            <small class="muted">{refusal.reason}</small>
+          }
+        </div>
+      }
+    </div>
+  }
 }
 
 view PlanFields(ship: Ship, on.plan: Plan) {
