@@ -29,7 +29,7 @@ pub view Help(on.close) {
     </p>
     <p>
       <b>"Ship "</b>
-      "it south. Far towns pay more, but more melts on the way. A ship lands what fits, and waits in port with the rest."
+      "it south. Far towns pay more, but more melts on the way. A ship lands what fits, and waits in port with the rest. While she's in Boston you can trade her in for a larger kind, at its price less half of what she cost."
     </p>
     <p>
       <b>"Teach "</b>
