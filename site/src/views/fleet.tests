@@ -116,6 +116,9 @@ test "a ship's line says when she'd land too late, and she can still be sailed b
 
 test "a ship that would take the last crew's wages can't be bought, though crews can be sent" {
   tab = open_game(Game(1))
+
+  // The button has to stay in the window, since scrolling to it would hide its tooltip.
+  tab.resize(1280, 1000)
   sloop = "60-ton sloop $400"
   tab.click(sloop)
   expect tab.is_disabled(sloop) and tab.texts(css("#cash")) == ["$400"]
