@@ -4,9 +4,9 @@ import ./agent { is_only_minded, sawdust_worth, wage_due }
 import ./calendar { Date }
 import ./melting { Pounds }
 import ./news { News }
-import ./orders { Order, harvest, max_ships }
+import ./orders { Order, harvest, max_ships, trade_price }
 import ./port { Dollars, Port }
-import ./ship { Ship }
+import ./ship { Rig, Ship }
 import ./town { Town }
 
 const starting_cash = 800
@@ -26,6 +26,7 @@ pub type Company {
   claim @ports.size == Town.all.size and @ships.size <= max_ships
   claim every i, port in @ports { Int(port.town) == i }
   claim every port in @ports { port.stack.room == port.building.room }
+  claim every ship in @ships { ship.hold.room == ship.rig.room }
 
 pub Company is Json
 
@@ -55,6 +56,7 @@ pub fn Company.carry_out(edit self, order: Order, date: Date) {
   claim @cash <= old @cash
   claim if succeeds { is_delivered(order, old self, self) }
   claim if succeeds and order is :sail(_) { has_paid_just_the_fares(old self, self) }
+  claim if succeeds and order is :trade_ship(berth, rig) { is_traded(berth, rig, old self, self) }
 
   // Ice comes only from the pond, in winter, and no order melts any.
   claim @cut == old @cut or (order is :cut(_) and date.is_cutting_season())
@@ -88,9 +90,21 @@ pub fn Company.carry_out(edit self, order: Order, date: Date) {
 // You get the ship, building, sawdust, price or agent that you ordered, and no other order changes
 // them.
 pub spec fn is_delivered(order: Order, before: Company, after: Company) -> Bool {
-  new_rigs = if order is :buy_ship(rig) { [rig] } else { [] }
-  after.ships.map(ship => ship.rig) == before.ships.map(ship => ship.rig) + new_rigs
-    and every i, port in before.ports { is_fitted_as_ordered(order, port, after.ports[i]) }
+  rigs = before.ships.map(ship => ship.rig)
+  after.ships.map(ship => ship.rig) == match order {
+    :buy_ship(rig) => rigs + [rig]
+    :trade_ship(berth, rig) => rigs[..berth] + [rig] + rigs[berth + 1..]
+    else => rigs
+  } and every i, port in before.ports { is_fitted_as_ordered(order, port, after.ports[i]) }
+}
+
+// The price is paid, and the ship in that berth is replaced. Nothing else has changed.
+pub spec fn is_traded(berth: Int, rig: Rig, before: Company, after: Company) -> Bool {
+  after == Company { ..before, ships: after.ships, cash: after.cash }
+    and trade_price(before.ships[berth].rig, rig) == before.cash - after.cash
+    and after.ships.size == before.ships.size
+    and after.ships[berth].is_successor_of(before.ships[berth], rig)
+    and every i, ship in before.ships { i == berth or after.ships[i] == ship }
 }
 
 spec fn is_fitted_as_ordered(order: Order, before: Port, after: Port) -> Bool {

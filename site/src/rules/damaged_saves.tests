@@ -22,7 +22,7 @@ fn play_on(take game: Game) {
 
   for town in Town.all {
     for entry in game.books { _ = entry.demands[Int(town)] }
-    for order in [Order.cut(1), :build(town), :sail(Int(town))] {
+    for order in [Order.cut(1), :build(town), :trade_ship(Int(town), :clipper), :sail(Int(town))] {
       if game.refusal(order) is none { game.carry_out(order) }
     }
   }
@@ -83,4 +83,12 @@ test "a save that's edited harmlessly is still loaded" {
   text = with_field(with_field(json.encode(played(2)), "cash", "9"), "news", json.encode(news))
   game = json.decode<Game>(text)
   expect game.company.cash == 9 and game.news == news
+}
+
+test "a save whose ship has another kind's hold is refused, since a trade couldn't take its ice" {
+  var game = json.decode<Game>(with_field(json.encode(Game(1)), "cash", "9000"))
+  for order in [Order.cut(20), :trade_ship(0, :clipper), :sail(0)] { game.carry_out(order) }
+  docked = with_field(json.encode(game), "leg", `"docked"`)
+  expect json.try_decode<Game>(docked) is not none
+  expect json.try_decode<Game>(with_field(docked, "rig", `"sloop"`)) is none
 }

@@ -3,7 +3,8 @@ import json { Json }
 import ./calendar { Date, Month, Winter, draw_winters, last_month, years }
 import ./company {
   Company, has_paid_just_the_fares, has_same_custom, has_same_ice_if_abroad, ice_held, is_delivered,
-  is_agents_work, is_earned, is_port_after_landings, is_ship_after_landings, is_untouched_if_away,
+  is_agents_work, is_earned, is_port_after_landings, is_ship_after_landings, is_traded,
+  is_untouched_if_away,
 }
 import ./news { News }
 import ./orders { Order, crew_wages }
@@ -96,6 +97,9 @@ pub fn Game.carry_out(edit self, order: Order) {
   claim @company.cash <= old @company.cash
   claim if succeeds { is_delivered(order, old @company, @company) }
   claim if succeeds and order is :sail(_) { has_paid_just_the_fares(old @company, @company) }
+  claim if succeeds and order is :trade_ship(berth, rig) {
+    is_traded(berth, rig, old @company, @company)
+  }
 
   // No order ends the game.
   claim @is_over() == (old self).is_over()

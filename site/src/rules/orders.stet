@@ -63,6 +63,24 @@ pub fn Order.cost(self, company: Company) -> Int {
   }
 }
 
+// The only trades that there are, and their prices.
+pub spec fn trade_price(from: Rig, to: Rig) -> Int? {
+  match (from, to) {
+    (:sloop, :brig) => 1000
+    (:sloop, :clipper) => 3300
+    (:brig, :clipper) => 2900
+    else => none
+  }
+}
+
+// A trade needs only a ship in Boston and the money, however full the wharf is.
+spec fn is_trade_allowed(company: Company, berth: Int, rig: Rig) -> Bool {
+  ship = company.ships.get(berth) else return false
+  price = trade_price(ship.rig, rig) else return false
+  must_keep = if ice_held(company.ports, company.ships) == 0 { 25 } else { 0 }
+  ship.leg == :docked and company.cash - price >= must_keep
+}
+
 pub fn Order.refusal(self, company: Company, date: Date) -> Refusal? {
   // Wages are only held back from a company that would have under $25 and no ice.
   claim if result == :last_wages {
@@ -76,6 +94,10 @@ pub fn Order.refusal(self, company: Company, date: Date) -> Refusal? {
     :set_pricing(town, _) | :restack(town, _) | :move_block(town, _, _) =>
       company.port(town).has_agent
     else => false
+  }
+
+  claim if self is :trade_ship(berth, rig) {
+    (result is none) == is_trade_allowed(company, berth, rig)
   }
 
   if @is_left_to_agent(company) { return :left_to_agent }

@@ -79,10 +79,22 @@ pub fn Ship.can_trade_for(self, rig: Rig) -> Bool { @leg == :docked and rig.is_l
 // The new ship takes over the old one's plan and landings, and any ice that's still aboard.
 pub fn Ship.trade_for(edit self, rig: Rig) {
   require @can_trade_for(rig)
+  claim @is_successor_of(old self, rig)
 
   if @plan.tons == @rig.room.blocks() { @plan.tons = rig.room.blocks() }
   @hold.move_into(rig.room, rig.room.snug_footprint(@hold.pounds().ceil_div(block_pounds)))
   @rig = rig
+}
+
+// Whether this ship is of that kind, lies in Boston, and has lost nothing that the former one had.
+pub spec fn Ship.is_successor_of(self, former: Ship, rig: Rig) -> Bool {
+  was_for_full_hold = former.plan.tons == former.rig.room.blocks()
+  (@rig == rig and @hold.room == rig.room and @leg == :docked)
+    and @plan == Plan { ..former.plan, tons: @plan.tons }
+    and @plan.tons == (if was_for_full_hold { rig.room.blocks() } else { former.plan.tons })
+    and @hold.weight() == former.hold.weight()
+    and @voyage == former.voyage
+    and @landings == former.landings
 }
 
 // The wages there and back, and sawdust for what's aboard once she has loaded from that store.
