@@ -17,7 +17,7 @@ fn any_order(edit rng: random.Rng, game: Game) -> Order {
   town = Town.all[rng.below(Town.all.size)]
   room = game.company.port(town).stack.room
   ship = rng.below(game.company.ships.size)
-  match rng.below(13) {
+  match rng.below(14) {
     0 | 1 => :cut(crews_available(game.company, game.date()))
     2 => :restack(town, Footprint {
       length: 1 + rng.below(room.length),
@@ -30,6 +30,7 @@ fn any_order(edit rng: random.Rng, game: Game) -> Order {
     7 | 8 => :set_plan(ship, any_plan(edit rng, game.company.ships[ship].rig))
     9 | 10 => :sail(ship)
     11 => :set_agent(town, rng.chance(0.5))
+    12 => :trade_ship(ship, Rig.all[rng.below(Rig.all.size)])
     else => :recall(ship)
   }
 }
