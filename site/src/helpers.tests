@@ -8,15 +8,16 @@ pub const white = TestColor { r: 0xf4, g: 0xfc, b: 0xff, a: 255 }
 pub const blue = TestColor { r: 0x3f, g: 0x8f, b: 0xc8, a: 255 }
 pub const amber = TestColor { r: 0xf0, g: 0xb8, b: 0x60, a: 255 }
 
-pub fn open_saved(text: Str) -> BrowserTab {
+pub fn open_saved(text: Str, is_touch: Bool = false) -> BrowserTab {
   tab = open_blank_tab()
+  if is_touch { tab.add_touch_screen() }
   tab.store(:local, "game", text)
   tab.visit("/")
   tab.set_frame_rate(2)
   tab
 }
 
-pub fn open_game(game: Game) -> BrowserTab { open_saved(json.encode(game)) }
+pub fn open_game(game: Game, is_touch: Bool = false) -> BrowserTab { open_saved(json.encode(game), is_touch: is_touch) }
 
 // The company's only 60 tons sailed in January, with no sawdust.
 pub fn open_bare_voyage(to: Destination, months: Int) -> BrowserTab {

@@ -18,15 +18,14 @@ fn scroll_through(tab: BrowserTab, look: fn()) {
 }
 
 // Whether all of the box lies between the top bar and the foot of a window of that height.
-fn is_in_view(tab: BrowserTab, box: BoundingBox, height: Int) -> Bool {
-  bar = tab.bounding_box(css(".masthead"))
+fn is_in_view(box: BoundingBox, bar: BoundingBox, height: Int) -> Bool {
   box.y >= bar.y + bar.height and box.y + box.height <= F64(height)
 }
 
 // Turns the wheel until all of the target is in view.
 fn scroll_to(tab: BrowserTab, target: Str, height: Int) {
   for _ in 0..40 {
-    if is_in_view(tab, tab.bounding_box(target), height) { return }
+    if is_in_view(tab.bounding_box(target), tab.bounding_box(css(".masthead")), height) { return }
     tab.scroll_by(css("#cash"), 0.0, 100.0)
   }
 
@@ -60,4 +59,34 @@ test "all of Years of trade can be scrolled to, and the port is never drawn over
   scroll_through(tab, () => {
     expect not tab.bounding_box(css(".port")).overlaps(tab.bounding_box(css(".ledger")))
   })
+}
+
+// Laptops, tablets and phones, as a width, a height and whether there's a touch screen.
+const screens: List<(Int, Int, Bool)> = [
+  (1920, 1080, false), (1366, 768, false), (1280, 600, false), (1000, 600, false),
+  (1180, 740, true), (1024, 740, true), (820, 1100, true), (844, 340, true), (360, 640, true),
+]
+
+const panels = ".panel, .bulletin, .ending"
+const port_controls = ".port :is(button, input)"
+
+test "on any screen, the port's controls all scroll into view, and no panel is over another" {
+  set_time_limit(120s)
+  (width, height, is_touch) = each(screens)
+
+  // A new game has the pond and a short fleet, a later one a long fleet, and the last its ending.
+  tab = open_game(played(each(0, 60, 120)), is_touch: is_touch)
+  tab.resize(width, height)
+  var were_seen = List.filled(tab.count(css(port_controls)), false)
+  scroll_through(tab, () => {
+    boxes = tab.bounding_boxes(css(panels))
+    for i, box in boxes { expect not boxes[..i].any(other => other.overlaps(box)) }
+    (bar, port) = (tab.bounding_box(css(".masthead")), tab.bounding_box(css(".port")))
+    for i, box in tab.bounding_boxes(css(port_controls)) {
+      expect port.x <= box.x and box.x + box.width <= port.x + port.width
+      if is_in_view(box, bar, height) { were_seen[i] = true }
+    }
+  })
+
+  expect were_seen.size >= 14 and not were_seen.has(false)
 }
