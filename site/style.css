@@ -68,10 +68,15 @@ button.icy .cost { color: #7a4a00 }
 
 .game main, .bulletin { display: grid; grid-template-columns: minmax(0, 4fr) minmax(0, 3fr); gap: 12px; align-items: start }
 
-.port { position: sticky; top: 60px; scroll-margin-top: 7.5rem }
-.port [role="tablist"] { gap: 0; margin: 0; padding-inline: 6px }
+.port { container-type: inline-size; scroll-margin-top: 7.5rem }
+.port [role="tablist"] { flex-wrap: wrap; gap: 0; margin: 0; padding-inline: 6px }
 .port [role="tab"] { flex: 1 0 auto; justify-content: center; padding-inline: 6px }
 .port [role="tabpanel"] { margin: 0; padding: 0 }
+
+/* Tabs that need two rows go four and three, since a lone name would read as the picture's title. */
+@container (width < 35em) {
+  .port [role="tab"] { flex-basis: 21%; min-width: max-content }
+}
 
 .agency { padding: 8px 14px; border-bottom: 1px solid var(--rule) }
 .store, .market { display: grid; gap: 8px; padding: 10px 14px }
@@ -155,7 +160,7 @@ dialog.help { width: min(40rem, 100vw - 2rem); max-width: none }
 /* In one column the port comes first, since that's where a game begins. */
 @media (width < 1000px) {
   .game main { grid-template-columns: minmax(0, 1fr) }
-  .port { position: static; order: -1 }
+  .port { order: -1 }
 }
 
 @media (width < 680px) {

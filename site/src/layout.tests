@@ -6,13 +6,13 @@ import ./rules/merchant { played }
 
 with test_tabs
 
-// Turns the wheel from the top of the page to its foot, and calls `look` at each stop.
-fn scroll_through(tab: BrowserTab, look: fn()) {
+// Scrolls down the whole page by half of a window of that height, and calls `look` at each stop.
+fn scroll_through(tab: BrowserTab, height: Int, look: fn()) {
   tab.scroll_by(css("#cash"), 0.0, -10_000.0)
   loop {
     look()
     top = tab.bounding_box(css(".game")).y
-    tab.scroll_by(css("#cash"), 0.0, 120.0)
+    tab.scroll_by(css("#cash"), 0.0, F64(height / 2))
     if tab.bounding_box(css(".game")).y == top { return }
   }
 }
@@ -24,9 +24,9 @@ fn is_in_view(box: BoundingBox, bar: BoundingBox, height: Int) -> Bool {
 
 // Turns the wheel until all of the target is in view.
 fn scroll_to(tab: BrowserTab, target: Str, height: Int) {
-  for _ in 0..40 {
+  for _ in 0..20 {
     if is_in_view(tab.bounding_box(target), tab.bounding_box(css(".masthead")), height) { return }
-    tab.scroll_by(css("#cash"), 0.0, 100.0)
+    tab.scroll_by(css("#cash"), 0.0, F64(height / 4))
   }
 
   panic("{target} never came into view")
@@ -56,7 +56,7 @@ test "all of Years of trade can be scrolled to, and the port is never drawn over
   for target in [".balance", "#chronicle"] { scroll_to(tab, css(target), height) }
   expect tab.texts(css(".balance dd")) == ["8,361,499", "4,139,628", "3,401,123", "820,748"]
   expect not tab.overflows_horizontally(css(".ledger .sideways"))
-  scroll_through(tab, () => {
+  scroll_through(tab, height, () => {
     expect not tab.bounding_box(css(".port")).overlaps(tab.bounding_box(css(".ledger")))
   })
 }
@@ -78,7 +78,7 @@ test "on any screen, the port's controls all scroll into view, and no panel is o
   tab = open_game(played(each(0, 60, 120)), is_touch: is_touch)
   tab.resize(width, height)
   var were_seen = List.filled(tab.count(css(port_controls)), false)
-  scroll_through(tab, () => {
+  scroll_through(tab, height, () => {
     boxes = tab.bounding_boxes(css(panels))
     for i, box in boxes { expect not boxes[..i].any(other => other.overlaps(box)) }
     (bar, port) = (tab.bounding_box(css(".masthead")), tab.bounding_box(css(".port")))

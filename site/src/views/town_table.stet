@@ -6,7 +6,7 @@ import ../session
 import ../words { dollars, tons }
 import ./agent_switch { AgentSwitch, wage_label }
 
-// On a phone, the port is a long way up the page, and its tab may be off to one side.
+// The port may be a long way up the page.
 action open_port(town: Town) {
   restart if running
 
@@ -14,7 +14,6 @@ action open_port(town: Town) {
   await next_draw()
   tab: HTMLElement = document.element(`#port button[aria-selected="true"]`)
   tab.focus()
-  Window.scroll_into_view(tab.id)
   Window.scroll_into_view("port")
 }
 
