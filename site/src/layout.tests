@@ -90,3 +90,57 @@ test "on any screen, the port's controls all scroll into view, and no panel is o
 
   expect were_seen.size >= 14 and not were_seen.has(false)
 }
+
+const thumb_width = 16.0
+
+// How far along a slider that number's notch is.
+fn notch(box: BoundingBox, number: Int, most: Int) -> F64 {
+  thumb_width / 2.0 + (box.width - thumb_width) * F64(number - 1) / F64(most - 1)
+}
+
+fn number_in(text: Str?) -> Int { text?.to_int() else panic("a slider has numbers") }
+
+// Drags a slider's thumb to each of those notches, without letting go. It has to take each number,
+// and mustn't shift under the finger.
+fn drag_through(tab: BrowserTab, slider: Str, numbers: [Int], is_touch: Bool) {
+  (box, most) = (tab.bounding_box(slider), number_in(tab.attribute(slider, "max")))
+  expect box.width > thumb_width
+  (start, y) = (notch(box, number_in(tab.value(slider)), most), box.height / 2.0)
+  if is_touch {
+    tab.finger_down(slider, start, y)
+  } else {
+    tab.point_at(slider, start, y)
+    tab.pointer_down()
+  }
+
+  for number in numbers {
+    x = notch(box, number, most)
+    if is_touch { tab.finger_move(slider, x, y) } else { tab.point_at(slider, x, y) }
+    now = tab.bounding_box(slider)
+    expect tab.value(slider) == "{number}" and (now.x, now.width) == (box.x, box.width)
+  }
+
+  if is_touch { tab.finger_up() } else { tab.pointer_up() }
+}
+
+test "a finger or a mouse can drag Length and Width to every number from 1 to 9" {
+  set_time_limit(120s)
+  (width, is_touch) = each(
+    (360, true),
+    (1024, true),
+    (1133, true),
+    (1180, true),
+    (1000, false),
+    (1024, false),
+    (1060, false),
+  )
+  var game = Game(1)
+  game.carry_out(:cut(9))
+  tab = open_game(game, is_touch: is_touch)
+  tab.resize(width, 740)
+  for slider in ["Length", "Width"] {
+    drag_through(tab, slider, [1, 2, 3, 4, 5, 6, 7, 8, 9, 6], is_touch)
+  }
+
+  expect tab.texts(css(".store dd"))[1] == "156"
+}
