@@ -144,3 +144,37 @@ test "a finger or a mouse can drag Length and Width to every number from 1 to 9"
 
   expect tab.texts(css(".store dd"))[1] == "156"
 }
+
+test "at any width from 360 pixels, each of the port's sliders has 4 pixels for every notch" {
+  set_time_limit(120s)
+
+  // January 1812 has the most notches: a vault's 12 to a side, and a hard winter's 30 crews.
+  tab = open_game(played(72), is_touch: each(false, true))
+  expect ["Crews", "Length", "Width"].map(slider => tab.attribute(slider, "max") else "")
+    == ["30", "12", "12"]
+  for width in 360..=1600 by 20 {
+    tab.resize(width, 740)
+    boxes = tab.bounding_boxes(css(`.port [type="range"]`))
+    expect boxes.size == 3
+    for i, most in [30, 12, 12] {
+      expect notch(boxes[i], 2, most) - notch(boxes[i], 1, most) >= 4.0
+    }
+  }
+}
+
+test "in every building, and on the pond, a drag reaches every notch" {
+  set_time_limit(120s)
+  (width, is_touch) = each((1024, true), (1200, false))
+  tab = open_game(played(72), is_touch: is_touch)
+  tab.resize(width, 900)
+  drag_through(tab, "Crews", List.filled_by(30, i => i + 1), is_touch)
+  for (town, building, length, breadth) in [
+    ("Martinique", "open quay", 6, 5), ("Havana", "shed", 6, 6), ("Calcutta", "icehouse", 9, 9),
+    ("Boston", "vault", 12, 12),
+  ] {
+    tab.click(town)
+    expect tab.name_of(css("#yard")).contains(building)
+    drag_through(tab, "Length", List.filled_by(length, i => i + 1), is_touch)
+    drag_through(tab, "Width", List.filled_by(breadth, i => i + 1), is_touch)
+  }
+}
