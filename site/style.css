@@ -64,6 +64,12 @@ button.icy .cost { color: #7a4a00 }
 .slider span { min-width: 4.3em; font-variant-numeric: tabular-nums }
 .slider input { flex: 1; width: 4rem; min-width: 0 }
 
+/* In the port, a row wraps before its slider gets too short, and words that change as the slider is
+   dragged don't resize it. */
+.port .slider { min-width: 14.5rem }
+.port .slider span { min-width: 4.7em }
+.pond button { min-width: 12em }
+
 .pond { display: flex; flex-wrap: wrap; align-items: center; gap: 8px 16px; min-height: 54px; padding: 8px 14px; background: #1c3a52 }
 
 .game main, .bulletin { display: grid; grid-template-columns: minmax(0, 4fr) minmax(0, 3fr); gap: 12px; align-items: start }
@@ -83,7 +89,7 @@ button.icy .cost { color: #7a4a00 }
 .store .figures { flex-wrap: wrap; justify-content: space-between; column-gap: 12px }
 .figures small { font: 0.8rem var(--font-sans); color: var(--muted-foreground) }
 .controls { display: flex; flex-wrap: wrap; align-items: center; gap: 6px 12px }
-.summer { min-width: 14.5em; text-align: end; color: var(--muted-foreground) }
+.summer { width: 100%; color: var(--muted-foreground) }
 .summer b { color: #ffb090 }
 
 .market { border-top: 1px solid var(--rule) }
@@ -171,7 +177,6 @@ dialog.help { width: min(40rem, 100vw - 2rem); max-width: none }
   .clock .primary { flex: 1 }
   .bulletin { grid-template-columns: minmax(0, 1fr); gap: 6px; font-size: 1rem }
   .store .figures { display: grid; grid-template-columns: 1fr 1fr }
-  .summer { width: 100%; text-align: start }
   .balance dd { font-size: 0.85rem }
   .balance div + div { padding-inline-start: 1.1rem }
   .balance div + div::before { left: 0.3rem; font-size: 0.85rem }

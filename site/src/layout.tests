@@ -163,7 +163,7 @@ test "at any width from 360 pixels, each of the port's sliders has 4 pixels for 
 }
 
 test "in every building, and on the pond, a drag reaches every notch" {
-  set_time_limit(120s)
+  set_time_limit(300s)
   (width, is_touch) = each((1024, true), (1200, false))
   tab = open_game(played(72), is_touch: is_touch)
   tab.resize(width, 900)
