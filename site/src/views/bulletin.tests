@@ -3,6 +3,7 @@ import test_tabs { BrowserTab, css, open_tab, wait }
 import ../helpers { figures, open_game, open_saved }
 import ../rules/game { Game }
 import ../rules/news { News }
+import ../rules/room { Footprint }
 import ../rules/ship { Plan }
 import ../rules/town { Town }
 
@@ -148,4 +149,60 @@ test "a month that's full of news has none of it cut off on a phone" {
     "Charleston and Havana have run out of ice.",
   ]
   expect fits_a_phone(tab)
+}
+
+fn clerk(tab: BrowserTab) -> Text { tab.texts(css(".advice span")).join("") }
+
+const all_in_hand = "All's in hand. Go on to next month."
+
+const send_favorite =
+  "Send Favorite to Havana now, with a cargo that will last the voyage, or the habit will be lost."
+
+// Havana needs a ship, and Favorite is home, on Repeat, waiting for a whole cargo.
+fn open_july() -> BrowserTab {
+  var game = Game(1)
+  game.carry_out(:cut(9))
+  game.carry_out(:set_plan(0, Plan { ..game.company.ships[0].plan, repeats: true }))
+  for _ in 0..6 { game.pass_month() }
+  open_game(game)
+}
+
+test "in the last month to save Havana's habit, the clerk says to send Favorite, which saves it" {
+  tab = open_july()
+  expect clerk(tab) == send_favorite
+  tab.click("Sail $52")
+  expect figures(tab)[1] == "$631" and clerk(tab) == all_in_hand
+  for button in ["Next month", "Next month", "Havana"] { tab.click(button) }
+  expect figures(tab)[0] == "September 1806" and tab.texts(css("#demand b")) == ["19.1 tons"]
+}
+
+test "the clerk names a ship that's planned for elsewhere, and only the town once she has gone" {
+  tab = open_july()
+  tab.type("Destination", "Charleston, 1 month")
+  expect clerk(tab) == send_favorite
+  tab.click("Sail $52")
+  expect clerk(tab) == "Havana is in danger of losing the habit."
+  tab.click("Undo")
+  expect clerk(tab) == send_favorite
+}
+
+test "the clerk doesn't count a cargo on Repeat that would all melt" {
+  tab = open_july()
+  tab.type("Cargo", "1")
+  expect clerk(tab) == send_favorite
+}
+
+test "the clerk says to open Boston's stall, until it's open" {
+  var game = Game(1)
+  game.carry_out(:cut(9))
+  game.carry_out(:restack(:boston, Footprint { length: 6, width: 6 }))
+  for _ in 0..3 { game.carry_out(:add_sawdust(:boston)) }
+  game.carry_out(:set_pricing(:boston, :closed))
+  game.carry_out(:set_plan(0, Plan { to: :calcutta, tons: 1, sawdust: :packed }))
+  game.carry_out(:sail(0))
+  for _ in 0..5 { game.pass_month() }
+  tab = open_game(game)
+  expect clerk(tab) == "Open the stall in Boston, or the habit will be lost."
+  tab.click("Fair $6/ton")
+  expect clerk(tab) == all_in_hand
 }
