@@ -21,6 +21,9 @@ pub type Advice =
 const last_february = last_month - 11
 
 pub fn advice_for(game: Game) -> Advice {
+  // He never says that all's in hand while one of the month's warnings still holds.
+  claim if result == :let_time_pass { every item in game.news { not game.still_warns(item) } }
+
   // He sends no cargo that's too late to sell, and has you pay for nothing in the last month.
   claim match result {
     :sail(ship) => not game.company.ships[ship].plan.is_too_late(game.date())

@@ -189,7 +189,7 @@ pub fn Game.pass_month(edit self) {
   @company.pass_month(@date())
   @books.push(@entry())
   if @month() < last_month {
-    @news = @weather_news() + delays + news.between(before, @company, @date())
+    @news = @weather_news() + delays + news.between(before, @company, @date(), @expected_winter())
   } else {
     @news = []
   }
@@ -211,6 +211,19 @@ spec fn is_as_forecast(forecast: Outcome, before: Port, after: Port, ships: [Shi
   after.market.bought == before.market.bought + forecast.sold
     and after.stack.weight() >= left
     and (after.stack.weight() == left or any ship in ships { ship.is_due_at(before.town) })
+}
+
+// Whether a piece of this month's news warns of a habit, which the orders so far haven't saved.
+pub fn Game.still_warns(self, item: News) -> Bool {
+  match item {
+    // A ship that Repeat will send this month is as good as sent.
+    :habit_at_risk(town) => news.is_last_chance(@after_loading(), town, @date(), @expected_winter())
+
+    // Only a sale answers this, and shipping the stall's ice away doesn't.
+    :stall_closed(town) => @forecast(town).sold == 0
+    :boston_needs_ice => news.must_cut_for_boston(@company, @date())
+    else => false
+  }
 }
 
 // The fair price at the height of the town's coming summer.

@@ -50,7 +50,7 @@ pub fn News.fits_a_fleet_of(self, ships: Int) -> Bool {
 }
 
 // What has changed over a month, as told on the date that follows it.
-pub fn between(before: Company, after: Company, date: Date) -> List<News> {
+pub fn between(before: Company, after: Company, date: Date, next_winter: Winter) -> List<News> {
   claim every item in result { item.fits_a_fleet_of(after.ships.size) }
 
   var news = List<News>()
@@ -63,7 +63,7 @@ pub fn between(before: Company, after: Company, date: Date) -> List<News> {
   if is_last_month_to_cut(after, date) { news.push(:last_month_to_cut) }
   if must_cut_for_boston(after, date) { news.push(:boston_needs_ice) }
   for i, port in after.ports {
-    if is_last_chance(after, port.town, date) { news.push(:habit_at_risk(port.town)) }
+    if is_last_chance(after, port.town, date, next_winter) { news.push(:habit_at_risk(port.town)) }
     if must_open(after, port.town, date) { news.push(:stall_closed(port.town)) }
     news.append(from_port(before.ports[i], port))
   }
@@ -86,25 +86,26 @@ fn from_port(before: Port, after: Port) -> List<News> {
 }
 
 // Whether a ship would have to sail this month, to save the town from a summer without ice.
-fn is_last_chance(company: Company, town: Town, date: Date) -> Bool {
+pub fn is_last_chance(company: Company, town: Town, date: Date, next_winter: Winter) -> Bool {
   (market, arrival) = (company.port(town).market, date.month + town.months_away)
   if town == :boston or market.demand == 0 or market.had_ice_this_summer { return false }
   if arrival >= last_month or not town.is_end_of_summer(arrival) { return false }
 
   // Ice that's in store or on its way counts only if it lasts into the summer.
-  if not has_summer_ice(company, town, date, with_repeats: false) { return true }
+  if not has_summer_ice(company, town, date, next_winter, with_repeats: false) { return true }
 
   // If it lasts by an agent's care, Repeat's fares may leave too little to pay him.
-  company.port(town).has_agent and not has_summer_ice(company, town, date, with_repeats: true)
+  company.port(town).has_agent and not has_summer_ice(company, town, date, next_winter, with_repeats: true)
 }
 
 // Whether some month of the town's summer would begin with ice in its store.
-fn has_summer_ice(take trial: Company, town: Town, date: Date, with_repeats: Bool) -> Bool {
+fn has_summer_ice(take trial: Company, town: Town, date: Date, next_winter: Winter, with_repeats: Bool) -> Bool {
   for month in date.month..=town.end_of_summer(date.month) {
     if town.is_summer(month) and not trial.port(town).stack.is_empty() { return true }
-    if with_repeats { _ = trial.repeat_voyages(Date { ..date, month }) }
-    trial.let_agents_work(Date { ..date, month })
-    trial.pass_month(Date { ..date, month })
+    winter = if month / 12 == date.month / 12 { date.winter } else { next_winter }
+    if with_repeats { _ = trial.repeat_voyages(Date { month, winter }) }
+    trial.let_agents_work(Date { month, winter })
+    trial.pass_month(Date { month, winter })
   }
 
   false
@@ -132,7 +133,7 @@ fn is_last_month_to_cut(company: Company, date: Date) -> Bool {
 }
 
 // Whether it's February, and with no more orders Boston's customers would find no ice in June.
-fn must_cut_for_boston(company: Company, date: Date) -> Bool {
+pub fn must_cut_for_boston(company: Company, date: Date) -> Bool {
   if date.month % 12 != 1 or company.port(:boston).market.demand == 0 { return false }
 
   // Ships on Repeat need no orders to carry the ice away.

@@ -104,7 +104,7 @@ fn with_cash(game: Game, cash: Int) -> Game {
 }
 
 // The warnings that this month would have begun with, had the company been as it is now.
-fn warnings(game: Game) -> List<News> { between(game.company, game.company, game.date()) }
+fn warnings(game: Game) -> List<News> { between(game.company, game.company, game.date(), :fair) }
 
 test "there's no warning of a Closed stall that an agent will open, unless he's about to quit" {
   // He needs $35, after any fare of $70.

@@ -217,16 +217,37 @@ test "a stall is warned of in just the summer months when opening it would save 
   })
 }
 
+fn has_no_ice_in_june(take february: Game) -> Bool {
+  for _ in 0..4 { february.pass_month() }
+  february.company.port(:boston).stack.is_empty()
+}
+
 test "February warns just when Boston's habit would meet June with no ice" (seed: Int) {
   each_month(seed, (_, game) => {
-    var is_at_risk = false
-    if game.month() % 12 == 1 and game.company.port(:boston).market.demand > 0 {
-      var june = copy game
-      for _ in 0..4 { june.pass_month() }
-      is_at_risk = june.company.port(:boston).stack.is_empty()
-    }
-
+    is_at_risk = game.month() % 12 == 1
+      and game.company.port(:boston).market.demand > 0
+      and has_no_ice_in_june(game)
     expect game.news.has(:boston_needs_ice) == is_at_risk
+  })
+}
+
+test "after the month's orders, a warning holds just if going on would do what it warns of" (
+  seed: Int,
+) {
+  set_time_limit(120s)
+  each_month(seed, (game, next) => {
+    for item in game.news {
+      comes_true = match item {
+        :habit_at_risk(town) => is_lost_unless_a_ship_sails(next, town, town.months_away)
+        :stall_closed(town) =>
+          next.company.port(town).market.bought == game.company.port(town).market.bought
+        :boston_needs_ice => has_no_ice_in_june(game)
+        else => false
+      }
+
+      expect game.still_warns(item) == comes_true
+      if comes_true { expect advice_for(game) != :let_time_pass }
+    }
   })
 }
 
