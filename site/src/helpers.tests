@@ -17,7 +17,9 @@ pub fn open_saved(text: Str, is_touch: Bool = false) -> BrowserTab {
   tab
 }
 
-pub fn open_game(game: Game, is_touch: Bool = false) -> BrowserTab { open_saved(json.encode(game), is_touch: is_touch) }
+pub fn open_game(game: Game, is_touch: Bool = false) -> BrowserTab {
+  open_saved(json.encode(game), is_touch: is_touch)
+}
 
 // The company's only 60 tons sailed in January, with no sawdust.
 pub fn open_bare_voyage(to: Destination, months: Int) -> BrowserTab {

@@ -1,11 +1,18 @@
 // The clerk's one piece of advice, which teaches the game as it's played.
-import ./calendar { last_month }
+import ./calendar { Date, last_month }
 import ./game { Game }
+import ./news { News }
 import ./port { Port }
+import ./ship { Destination, Plan }
 import ./stack { block_pounds }
-import ./town { Town }
+import ./town { Town, summer_is_always_warm }
 
 pub type Advice =
+  | send_ship(ship: Int, to: Destination)
+  | open_stall(Town)
+  | cut_for_boston
+  | keep_for_boston
+  | in_danger(Town)
   | cut_ice
   | hold_reserves
   | restack(Town)
@@ -22,25 +29,120 @@ const last_february = last_month - 11
 
 pub fn advice_for(game: Game) -> Advice {
   // He never says that all's in hand while one of the month's warnings still holds.
-  claim if result == :let_time_pass { every item in game.news { not game.still_warns(item) } }
+  claim if result == :let_time_pass {
+    every item in game.news { not game.still_warns(item) }
+  }
+
+  // He raises no alarm without such a warning.
+  claim match result {
+    :send_ship(_, to) => is_warned(game, :habit_at_risk(to))
+    :open_stall(town) => is_warned(game, :stall_closed(town))
+    :cut_for_boston | :keep_for_boston => is_warned(game, :boston_needs_ice)
+    :in_danger(town) => is_warned(game, :habit_at_risk(town))
+      or is_warned(game, :stall_closed(town))
+      or (town == :boston and is_warned(game, :boston_needs_ice))
+    else => true
+  }
 
   // He sends no cargo that's too late to sell, and has you pay for nothing in the last month.
   claim match result {
     :sail(ship) => not game.company.ships[ship].plan.is_too_late(game.date())
+    :send_ship(ship, to) =>
+      not Plan { ..game.company.ships[ship].plan, to }.is_too_late(game.date())
     :add_sawdust(_) | :build_shed(_) => game.month() + 1 < 120
     else => true
   }
+
+  claim if result is :send_ship(_, _) | :cut_for_boston { game.month() + 1 < 120 }
 
   // He leaves an agent's price, stacking and sawdust to the agent.
   claim match result {
     :offer_samples(town) | :raise_price(town) | :restack(town) | :add_sawdust(town) =>
       not game.company.port(town).has_agent
+    :open_stall(town) => not game.company.port(town).has_agent
     else => true
   }
 
   // After February 1815 there's no more ice to cut, so he doesn't speak of new ships or of winter.
   claim if result is :cut_ice | :hold_reserves | :expand | :wait_for_winter { game.month() <= 109 }
 
+  // The news has its warnings in the order of the tabs.
+  warnings = game.news.filter(item => game.still_warns(item))
+  for warning in warnings {
+    if remedy(game, warning) is some(advice) { return advice }
+  }
+
+  advice = usual_advice(game)
+  if advice != :let_time_pass { return advice }
+  match warnings.first() {
+    none => :let_time_pass
+    some(:habit_at_risk(town) | :stall_closed(town)) => :in_danger(town)
+    some(_) => :in_danger(:boston)
+  }
+}
+
+spec fn is_warned(game: Game, warning: News) -> Bool {
+  game.news.has(warning) and game.still_warns(warning)
+}
+
+// What the player can do about a warning that still holds, if anything.
+fn remedy(game: Game, warning: News) -> Advice? {
+  proved require game.still_warns(warning)
+
+  match warning {
+    :habit_at_risk(town) => {
+      to = try Destination.of(town)
+      proof summer_is_always_warm(to, Date { ..game.date(), month: game.month() + to.months_away })
+      :send_ship(try ship_for(game, to), to)
+    }
+    :stall_closed(town) if can_open(game.company.port(town)) => :open_stall(town)
+    :boston_needs_ice if game.refusal(:cut(1)) is none => :cut_for_boston
+    :boston_needs_ice if not without_repeats(game).still_warns(warning) => :keep_for_boston
+    else => none
+  }
+}
+
+// The first ship that can be sent there, of those planned for that town, or else of the rest.
+fn ship_for(game: Game, to: Destination) -> Int? {
+  for is_planned in [true, false] {
+    for i, ship in game.company.ships {
+      if (ship.plan.to == to) == is_planned and can_send(game, i, to) { return i }
+    }
+  }
+
+  none
+}
+
+fn can_send(game: Game, ship: Int, to: Destination) -> Bool {
+  var trial = copy game
+  trial.carry_out(:set_plan(ship, Plan { ..game.company.ships[ship].plan, to })) catch _ {
+    return false
+  }
+
+  if trial.refusal(:sail(ship)) is not none { return false }
+
+  // The fare would be wasted if even her best cargo would all melt.
+  var laden = copy game.company.ships[ship]
+  laden.plan = Plan { to, tons: laden.rig.room.blocks(), sawdust: :buried }
+  if game.trial_voyage(laden).landed == 0 { return false }
+
+  // A ship that Repeat is sending to save another town is already sent.
+  game.news.all(item => game.still_warns(item) or not trial.still_warns(item))
+}
+
+fn can_open(port: Port) -> Bool {
+  port.market.pricing == :closed and not port.has_agent and not port.stack.is_empty()
+}
+
+fn without_repeats(take game: Game) -> Game {
+  for i, ship in copy game.company.ships {
+    game.carry_out(:set_plan(i, Plan { ..ship.plan, repeats: false })) catch _ { continue }
+  }
+
+  game
+}
+
+fn usual_advice(game: Game) -> Advice {
   if game.month() + 1 >= last_month { return :let_time_pass }
   store = game.company.port(:boston).stack
   is_low = game.company.crews_out == 0 and store.pounds() * 3 < store.space()

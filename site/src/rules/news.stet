@@ -95,11 +95,18 @@ pub fn is_last_chance(company: Company, town: Town, date: Date, next_winter: Win
   if not has_summer_ice(company, town, date, next_winter, with_repeats: false) { return true }
 
   // If it lasts by an agent's care, Repeat's fares may leave too little to pay him.
-  company.port(town).has_agent and not has_summer_ice(company, town, date, next_winter, with_repeats: true)
+  company.port(town).has_agent
+    and not has_summer_ice(company, town, date, next_winter, with_repeats: true)
 }
 
 // Whether some month of the town's summer would begin with ice in its store.
-fn has_summer_ice(take trial: Company, town: Town, date: Date, next_winter: Winter, with_repeats: Bool) -> Bool {
+fn has_summer_ice(
+  take trial: Company,
+  town: Town,
+  date: Date,
+  next_winter: Winter,
+  with_repeats: Bool,
+) -> Bool {
   for month in date.month..=town.end_of_summer(date.month) {
     if town.is_summer(month) and not trial.port(town).stack.is_empty() { return true }
     winter = if month / 12 == date.month / 12 { date.winter } else { next_winter }

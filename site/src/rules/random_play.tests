@@ -132,7 +132,14 @@ test "each month's entry in the books agrees with the piles and the markets" (se
 test "the clerk never advises an order that would be refused" (seed: Int) {
   each_month(seed, (game, _) => {
     order: Order = match advice_for(game) {
-      :cut_ice => :cut(1)
+      :cut_ice | :cut_for_boston => :cut(1)
+      :open_stall(town) => :set_pricing(town, :fair)
+      :send_ship(ship, to) => {
+        var planned = copy game
+        planned.carry_out(:set_plan(ship, Plan { ..game.company.ships[ship].plan, to }))
+        expect planned.refusal(:sail(ship)) is none
+        return
+      }
       :add_sawdust(town) => :add_sawdust(town)
       :build_shed(town) => :build(town)
       :sail(ship) => :sail(ship)

@@ -56,6 +56,12 @@ fn wording(headline: Headline) -> Text {
 
 fn counsel(advice: Advice) -> Text {
   match advice {
+    :send_ship(ship, to) => "Send {ship_name(ship)} to {to.label} now, with a cargo that will last the voyage, or the habit will be lost."
+    :open_stall(town) => "Open the stall in {town.label}, or the habit will be lost."
+    :cut_for_boston => "Cut ice now, and keep enough in Boston to last until June."
+    :keep_for_boston =>
+      "Keep enough ice in Boston to last until June. Ships on Repeat would take too much."
+    :in_danger(town) => "{town.label} is in danger of losing the habit."
     :cut_ice => "Send crews onto Boston's pond. There'll be no more ice after February."
     :hold_reserves =>
       "A mild winter is coming. Keep ice back now, and it will be worth half as much again."
