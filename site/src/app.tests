@@ -75,3 +75,22 @@ test "every tooltip is on a control that takes the focus" {
   expect tab.count(css("[data-tip]")) > 5
   expect tab.count(css("[data-tip]:not(button, input, select, label:has([data-tip]))")) == 0
 }
+
+test "in a ship's two lists, N passes the month and R works Run, and her plan stays" {
+  tab = open_game(played(0))
+  tab.type("Destination", "Charleston, 1 month")
+  tab.press_in("Destination", "n")
+  expect figures(tab)[0] == "February 1806" and tab.value("Destination") == "charleston"
+  tab.type("Packing", "Buried in sawdust")
+  tab.press_in("Packing", "n")
+  expect figures(tab)[0] == "March 1806" and tab.value("Packing") == "buried"
+  tab.press_in("Destination", "r")
+  expect tab.is_visible("Pause") and tab.value("Destination") == "charleston"
+}
+
+test "the arrow keys choose in a ship's two lists" {
+  tab = open_game(played(0))
+  tab.press_in("Destination", "down")
+  tab.press_in("Packing", "up")
+  expect (tab.value("Destination"), tab.value("Packing")) == ("martinique", "dusted")
+}
