@@ -1,3 +1,4 @@
+import json
 import test_tabs { css, open_tab, wait }
 import ./helpers { figures, open_game }
 import ./rules/merchant { played }
@@ -93,4 +94,25 @@ test "the arrow keys choose in a ship's two lists" {
   tab.press_in("Destination", "down")
   tab.press_in("Packing", "up")
   expect (tab.value("Destination"), tab.value("Packing")) == ("martinique", "dusted")
+}
+
+test "wherever the focus is, N and R pass a month and do nothing else, even when held" {
+  set_time_limit(120s)
+  key = each("n", "r")
+  var game = played(0)
+  game.carry_out(:cut(9))
+  tab = open_game(game)
+
+  // Tab visits every control, from the top bar to the last heading of the yearly accounts.
+  while not tab.is_focused(css(".accounts th:last-child button")) {
+    tab.press("tab")
+    tab.key_down(key)
+    tab.key_repeat(key)
+    tab.key_up(key)
+    if tab.is_visible("Pause") { tab.press("r") }
+    game.pass_month()
+    expect tab.stored(:local, "game") == json.encode(game) and not game.is_over()
+  }
+
+  expect game.month() > 30
 }
