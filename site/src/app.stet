@@ -16,7 +16,9 @@ var shows_help = false
 var listener = shortcuts.Listener()
 
 fn press(key: KeyEvent) {
-  shortcut = @listener.press(key, help.commands) else return
+  // Nothing here takes typed text. A ship's lists count as text fields, and would take N and R to
+  // mean New Orleans and Rio.
+  shortcut = @listener.press(KeyEvent { ..key, in_text_field: false }, help.commands) else return
 
   // A month can't be undone, so a key that's held down acts only once.
   if key.repeat { return }
