@@ -1,6 +1,10 @@
-import test_tabs { css, open_tab }
-import ../helpers { amber, blue, color_at, open_bare_voyage, open_game, white }
+import json
+import test_tabs { BrowserTab, TestColor, css, open_tab }
+import ../helpers { amber, blue, color_at, open_bare_voyage, open_game, open_saved, white }
+import ../rules/game { Game }
 import ../rules/merchant { played }
+import ../rules/orders { Order }
+import ../rules/ship { Landing, Plan }
 
 with test_tabs
 
@@ -42,4 +46,40 @@ test "a cargo that lost half its ice is half blue, and the ice in hand falls wit
   expect color_at(tab, "#chronicle", (126.0, 255.0)) == white
   expect color_at(tab, "#chronicle", (121.0, 68.0)) != white
   expect color_at(tab, "#chronicle", (121.0, 76.0)) == white
+}
+
+// A game in February 1806, in which each of those cargoes was landed by a ship of its own.
+fn open_after_landings(landings: [Landing]) -> BrowserTab {
+  var game = Game(1)
+  game.pass_month()
+  ship = json.encode(game.company.ships[0])
+  fleet =
+    landings.map(landing => ship.replace(`"landings":[]`, "\"landings\":[{json.encode(landing)}]"))
+  open_saved(json.encode(game).replace(ship, fleet.join(",")))
+}
+
+// The colors down the middle of February 1806's bars, at each unit of the picture.
+fn februarys_colors(tab: BrowserTab, from: Int, to: Int) -> List<TestColor> {
+  List.filled_by(to - from, i => color_at(tab, "#chronicle", (117.0, F64(from + i))))
+}
+
+test "two cargoes that reach Havana together make one bar, of 90 tons with 78.4 landed" {
+  var game = Game(1)
+  for order in [Order.cut(9), :buy_ship(:sloop)] { game.carry_out(order) }
+  game.carry_out(:set_plan(0, Plan { to: :havana, tons: 30, sawdust: :bare }))
+  for ship in 0..2 { game.carry_out(:sail(ship)) }
+  tab = open_game(game)
+  tab.click("Next month")
+  expect tab.texts(css(".news span"))[1..] == [
+    "Favorite reached Havana with 22.8 tons of her 30 tons.",
+    "Trident reached Havana with 55.6 tons of her 60 tons.",
+  ]
+
+  together = februarys_colors(tab, 198, 226)
+  tab.close()
+  alone =
+    open_after_landings([Landing { town: :havana, month: 1, loaded: 180_000, landed: 156_720 }])
+  expect together == februarys_colors(alone, 198, 226)
+    and together.has(blue)
+    and together.has(white)
 }
