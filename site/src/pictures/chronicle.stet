@@ -1,5 +1,6 @@
 // Draws the ten years: the ice in hand along the top, and below it a ribbon of demand for each
 // town, with the cargoes that reached it.
+import ../rules/arrivals { arrivals }
 import ../rules/calendar { first_year }
 import ../rules/game { Entry, Game }
 import ../rules/ship { Landing }
@@ -29,9 +30,7 @@ pub fn draw_chronicle(pen: Pen, game: Game) {
   for town in Town.all { draw_demand(pen, game.books, town) }
   now = x_of(game.month())
   pen.line(lettering, [(now, 28.0), (now, chronicle_height)], dash: 3.0)
-  for ship in game.company.ships {
-    for landing in ship.landings { draw_landing(pen, landing) }
-  }
+  for landing in arrivals(game.company.ships) { draw_landing(pen, landing) }
 }
 
 fn draw_years(pen: Pen, game: Game) {

@@ -83,3 +83,18 @@ test "two cargoes that reach Havana together make one bar, of 90 tons with 78.4 
     and together.has(blue)
     and together.has(white)
 }
+
+test "however many full clippers land together, their bar is clear of the next town's" {
+  set_time_limit(120s)
+  (at_rio, at_calcutta) = each((1, 1), (2, 2), (3, 3), (1, 5), (5, 1))
+  rio = Landing { town: :rio, month: 1, loaded: 700_000, landed: 600_000 }
+  tab = open_after_landings(
+    List.filled(at_rio, rio) + List.filled(at_calcutta, Landing { ..rio, town: :calcutta })
+  )
+
+  // Rio's lane is around 332, and Calcutta's around 372. Between the bars is the year's own shade.
+  expect color_at(tab, "#chronicle", (117.0, 345.0)) == white
+  expect color_at(tab, "#chronicle", (117.0, 356.0)) == blue
+  shade = color_at(tab, "#chronicle", (130.0, 352.0))
+  expect color_at(tab, "#chronicle", (115.5, 352.0)) == shade
+}
