@@ -17,6 +17,7 @@ const month_width = 9.0
 const ice_floor = 112.0
 const ice_height = 76.0
 const lane_height = 40.0
+const tons_that_fill_a_lane = 350.0
 const lettering = "#c5d5e2"
 
 fn x_of(month: Int) -> F64 { left + F64(month) * month_width }
@@ -72,12 +73,15 @@ fn draw_demand(pen: Pen, books: [Entry], town: Town) {
   pen.polygon(amber, edge + edge.reversed().map(point => (point.0, 2.0 * y - point.1)))
 }
 
-// A cargo is a narrow bar, so that the ribbon shows between one month's and the next.
+// An arrival is a narrow bar, so that the ribbon shows between one month's and the next. Once it's
+// as tall as its lane allows it grows wider, but never as far as the next month's outline.
 fn draw_landing(pen: Pen, landing: Landing) {
-  height = 5.0 + in_blocks(landing.loaded).sqrt() * 1.7
+  sailed = in_blocks(landing.loaded)
+  height = 5.0 + min(sailed, tons_that_fill_a_lane).sqrt() * 1.7
+  width = 8.0 - 2.0 * min(1.0, tons_that_fill_a_lane / sailed)
   filled = height * F64(landing.landed) / F64(landing.loaded)
-  (x, foot) = (x_of(landing.month) - 3.0, y_of(landing.town) + height / 2.0)
-  pen.rect(ink, x - 1.0, foot - height - 1.0, 8.0, height + 2.0)
-  pen.rect(meltwater, x, foot - height, 6.0, height)
-  pen.rect(ice_white, x, foot - filled, 6.0, filled)
+  (x, foot) = (x_of(landing.month) - width / 2.0, y_of(landing.town) + height / 2.0)
+  pen.rect(ink, x - 1.0, foot - height - 1.0, width + 2.0, height + 2.0)
+  pen.rect(meltwater, x, foot - height, width, height)
+  pen.rect(ice_white, x, foot - filled, width, filled)
 }

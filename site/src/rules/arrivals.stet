@@ -2,22 +2,42 @@
 import ./ship { Landing, Ship }
 import ./town { Town }
 
+// The cargoes that reached one town in one month are added up as one.
 pub fn arrivals(ships: [Ship]) -> List<Landing> {
   // No arrival can hide another, since no two have the same town and month.
   claim every later in 0..result.size {
-    every earlier in 0..later { not is_at(result[earlier], result[later].town, result[later].month) }
-  }
-
-  // Every pound that sailed, and every pound that landed, is counted in its own town and month.
-  spec cargoes = ships.flat_map(ship => ship.landings)
-  claim every town: Town {
-    every month: Int {
-      loaded_for(result, town, month) == loaded_for(cargoes, town, month)
-        and landed_at(result, town, month) == landed_at(cargoes, town, month)
+    every earlier in 0..later {
+      not is_at(result[earlier], result[later].town, result[later].month)
     }
   }
 
-  ships.flat_map(ship => ship.landings)
+  // Every pound that sailed, and every pound that landed, is counted in its own town and month.
+  claim has_same_totals(result, ships.flat_map(ship => ship.landings))
+
+  cargoes = ships.flat_map(ship => ship.landings)
+  var joined = List<Landing>()
+  for at, cargo in cargoes {
+    invariant has_same_totals(joined, cargoes[..at])
+
+    if joined.find_where(other => other.town == cargo.town and other.month == cargo.month)
+        is some(i) {
+      joined[i].loaded += cargo.loaded
+      joined[i].landed += cargo.landed
+    } else {
+      joined.push(cargo)
+    }
+  }
+
+  joined
+}
+
+spec fn has_same_totals(these: [Landing], those: [Landing]) -> Bool {
+  every town: Town {
+    every month: Int {
+      loaded_for(these, town, month) == loaded_for(those, town, month)
+        and landed_at(these, town, month) == landed_at(those, town, month)
+    }
+  }
 }
 
 spec fn is_at(landing: Landing, town: Town, month: Int) -> Bool {

@@ -20,7 +20,7 @@ pub view Ledger() {
     </header>
     <div class="sideways"><Chronicle/></div>
     <p class="muted">
-      "An amber ribbon is a town's demand. Each bar on it is a cargo: white for what arrived, and blue for what melted on the way."
+      "An amber ribbon is a town's demand. Each bar on it is all the cargoes that reached the town in one month: white for what arrived, and blue for what melted on the way. Past 350 tons, a bar grows wider and no taller."
     </p>
     <Accounts/>
   </section>

@@ -98,3 +98,17 @@ test "however many full clippers land together, their bar is clear of the next t
   shade = color_at(tab, "#chronicle", (130.0, 352.0))
   expect color_at(tab, "#chronicle", (115.5, 352.0)) == shade
 }
+
+test "a bar for more than a clipper can carry is wider, but hides none of last month's" {
+  set_time_limit(120s)
+  full = Landing { town: :rio, month: 1, loaded: 700_000, landed: 700_000 }
+  (clippers, is_wider) = each((1, false), (3, true))
+  tab = open_after_landings(
+    List.filled(clippers, Landing { ..full, month: 0 }) + List.filled(clippers, full)
+  )
+
+  // A lone cargo's bar would end at 111, and the next month's would begin at 114.
+  for x in [111.25, 113.75] {
+    expect (color_at(tab, "#chronicle", (x, 332.0)) == white) == is_wider
+  }
+}
