@@ -1,5 +1,8 @@
 import json
+import ../words { tons }
 import ./game { Game }
+import ./market { Pricing }
+import ./merchant { played }
 import ./ship { Plan }
 
 test "there's a warning about Calcutta when the ice that's there won't last until summer" {
@@ -17,6 +20,28 @@ test "there's a warning about Calcutta when the ice that's there won't last unti
   expect game.news.has(:habit_broken(:calcutta))
   expect not march.company.port(:calcutta).stack.is_empty()
   expect march.news.has(:habit_at_risk(:calcutta))
+}
+
+test "there's a warning when it's the spring's samples that will use up Calcutta's ice" {
+  (pricing, is_warned) = each((Pricing.samples, true), (Pricing.fair, false))
+
+  // This is February 1811.
+  var game = played(61)
+  calcutta = copy game.company.port(:calcutta)
+  expect tons(calcutta.stack.pounds()) == "144 tons" and tons(calcutta.market.demand) == "10 tons"
+  for i, ship in copy game.company.ships {
+    game.carry_out(:set_plan(i, Plan { ..ship.plan, repeats: false }))
+  }
+
+  game.carry_out(:set_pricing(:calcutta, pricing))
+  game.pass_month()
+  expect game.news.has(:habit_at_risk(:calcutta)) == is_warned
+  if is_warned {
+    expect tons(game.company.port(:calcutta).stack.pounds()) == "108 tons"
+  }
+
+  for _ in 62..68 { game.pass_month() }
+  expect game.news.has(:habit_broken(:calcutta)) == is_warned
 }
 
 test "Boston's Closed stall is warned of too, until it has made one sale in the summer" {

@@ -174,7 +174,10 @@ fn is_lost_unless_a_ship_sails(take game: Game, town: Town, months: Int) -> Bool
   game.company.port(town).market.demand == 0
 }
 
-fn check_warnings(seed: Int) {
+test "the last month in which a ship could save a habit has a warning, and no other does" (
+  seed: Int,
+) {
+  set_time_limit(120s)
   each_month(seed, (_, game) => {
     for town in Town.all[1..] {
       is_last_chance = town.is_end_of_summer(game.month() + town.months_away)
@@ -182,17 +185,6 @@ fn check_warnings(seed: Int) {
       expect game.news.has(:habit_at_risk(town)) == is_last_chance
     }
   })
-}
-
-test "the last month in which a ship could save a habit has a warning, and no other does" (
-  seed: Int,
-) {
-  set_time_limit(120s)
-  check_warnings(seed)
-}
-
-test "there's a warning when it's the spring's samples that will use up Calcutta's ice" {
-  check_warnings(7220920544113137)
 }
 
 // Whether keeping the stall Closed until the summer's end would cost the town its habit.
