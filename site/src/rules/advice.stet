@@ -77,7 +77,7 @@ pub fn advice_for(game: Game) -> Advice {
   match warnings.first() {
     none => :let_time_pass
     some(:habit_at_risk(town) | :stall_closed(town)) => :in_danger(town)
-    some(_) => :in_danger(:boston)
+    some(_) => :in_danger(:boston)  // The only other warning is that Boston needs ice.
   }
 }
 
@@ -92,6 +92,8 @@ fn remedy(game: Game, warning: News) -> Advice? {
   match warning {
     :habit_at_risk(town) => {
       to = try Destination.of(town)
+
+      // The cargo would land in summer, so it's never too late to sell.
       proof summer_is_always_warm(to, Date { ..game.date(), month: game.month() + to.months_away })
       :send_ship(try ship_for(game, to), to)
     }
