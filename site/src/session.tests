@@ -1,7 +1,8 @@
 import json
 import test_tabs { BrowserTab, open_tab, wait }
 import ./helpers { figures, open_game, open_saved }
-import ./rules/merchant { played, ruined }
+import ./rules/merchant { played }
+import ./rules/setups { ruined, with_cash }
 
 with test_tabs
 
@@ -51,7 +52,7 @@ test "two tabs play one game, and neither can undo the other's work" {
 }
 
 test "a saved game whose pounds don't add up isn't loaded" {
-  rich = json.encode(Game(1)).replace(`"cash":800`, `"cash":900`)
+  rich = json.encode(with_cash(Game(1), 900))
   expect figures(open_saved(rich))[1] == "$900"
   expect figures(open_saved(rich.replace(`"cut":0`, `"cut":1`))) == opening
 }
@@ -64,7 +65,7 @@ test "play goes on when nothing can be saved" {
 }
 
 test "a saved game whose ship is off its route isn't loaded" {
-  rich = json.encode(Game(1)).replace(`"cash":800`, `"cash":900`)
+  rich = json.encode(with_cash(Game(1), 900))
   expect figures(open_saved(rich.replace(`"months_from_home":0`, `"months_from_home":4`)))
     == opening
 }

@@ -1,8 +1,7 @@
-import json
 import ./market { Pricing }
-import ./merchant { planned_in_1815 }
 import ./orders { Order }
 import ./room { Footprint }
+import ./setups { after, melted_to, planned_in_1815, with_cash }
 
 test "the clerk walks a new player through the first voyage" {
   var game = Game(1)
@@ -68,12 +67,8 @@ test "the clerk suggests samples once a habit is broken, and a price once it's t
   expect advice_for(game) == advice
 }
 
-fn with_cash(cash: Int) -> Game {
-  json.decode<Game>(json.encode(Game(1)).replace(`"cash":800`, "\"cash\":{cash}"))
-}
-
 test "the clerk doesn't urge a new ship in the game's last month" {
-  var game = with_cash(100_500)
+  var game = with_cash(Game(1), 100_500)
   for _ in 0..119 { game.pass_month() }
   expect advice_for(game) == :let_time_pass
 }
@@ -89,7 +84,7 @@ test "the clerk advises sailing for Charleston in October 1815, but not in Novem
 
 test "the clerk urges a ship, or waiting for January, only while there's a winter to come" {
   (cash, usual_advice) = each((800, Advice.wait_for_winter), (5000, Advice.expand))
-  var game = with_cash(cash)
+  var game = with_cash(Game(1), cash)
   for month in 0..120 {
     // In January and February he'd have you cut ice.
     if month % 12 >= 2 {
@@ -101,7 +96,7 @@ test "the clerk urges a ship, or waiting for January, only while there's a winte
 }
 
 test "the clerk can still urge a ship in February 1815" {
-  var game = with_cash(5000)
+  var game = with_cash(Game(1), 5000)
   for _ in 0..109 { game.pass_month() }
   game.carry_out(:cut(1))
   game.carry_out(:sail(0))
@@ -120,23 +115,14 @@ test "the clerk leaves an agent's town to him, apart from building there" {
   expect advice_for(game) == :let_time_pass
 }
 
-fn after(take game: Game, orders: [Order]) -> Game {
-  for order in orders { game.carry_out(order) }
-  game
-}
-
 fn plan(ship: Int, to: Destination, tons: Int = 10, repeats: Bool = false) -> Order {
   :set_plan(ship, Plan { to, tons, sawdust: :packed, repeats })
-}
-
-fn left_with(game: Game, cash: Int) -> Game {
-  json.decode<Game>(json.encode(game).replace("\"cash\":{game.company.cash}", "\"cash\":{cash}"))
 }
 
 // Charleston and Havana have each had a taste of ice and run out, and need a ship this month. Three
 // sloops are home, all planned for Rio. Boston has plenty of ice, in a sprawling stack.
 fn july(boston: Pricing = :fair) -> Game {
-  var game = after(with_cash(5000), [
+  var game = after(with_cash(Game(1), 5000), [
     :cut(15),
     :buy_ship(:sloop),
     :buy_ship(:sloop),
@@ -174,8 +160,8 @@ test "the clerk prefers a ship that's planned for the town, and then the first t
 
 test "the clerk goes by the fare to the town in danger, and not by the fare for her plan" {
   // Ten packed tons cost $54 to Charleston, and $154 to Rio.
-  expect advice_for(left_with(july(), 54)) == :send_ship(0, :charleston)
-  expect advice_for(left_with(july(), 53)) == :restack(:boston)
+  expect advice_for(with_cash(july(), 54)) == :send_ship(0, :charleston)
+  expect advice_for(with_cash(july(), 53)) == :restack(:boston)
 }
 
 test "a ship that Repeat will send counts as sent, and isn't taken from the town that she'll save" {
@@ -203,20 +189,11 @@ test "with no ship to send, the clerk gives his other advice, and then names the
 
 test "the clerk doesn't price an agent's stall, and goes on to a warning that can be acted on" {
   // The agent would open the stall, but there's too little to pay him once Repeat has had its fare.
-  game = after(left_with(july(boston: :closed), 60), [
+  game = after(with_cash(july(boston: :closed), 60), [
     :set_agent(:boston, true),
     plan(0, :charleston, repeats: true),
   ])
   expect game.still_warns(:stall_closed(:boston)) and advice_for(game) == :send_ship(1, :havana)
-}
-
-// The same game, after all but that many pounds of Boston's ice have melted.
-fn melted_to(game: Game, pounds: Int) -> Game {
-  (store, melted) = (game.company.port(:boston).stack, game.company.melted)
-  var left = copy store
-  gone = left.take_out(store.pounds() - pounds)
-  text = json.encode(game).replace(json.encode(store), json.encode(left))
-  json.decode<Game>(text.replace("\"melted\":{melted}", "\"melted\":{melted + gone}"))
 }
 
 test "the clerk names no ship for a habit if there's too little ice to last the voyage" {
@@ -250,8 +227,10 @@ test "a cargo for Rio that would only last through a second hard winter doesn't 
 }
 
 test "the clerk has you cut ice for Boston, or keep it from Repeat when no more can be cut" {
-  var game =
-    after(with_cash(5000), List.filled(3, Order.add_sawdust(:boston)) + [:buy_ship(:clipper)])
+  var game = after(
+    with_cash(Game(1), 5000),
+    List.filled(3, Order.add_sawdust(:boston)) + [:buy_ship(:clipper)],
+  )
   game.pass_month()
   expect advice_for(game) == :cut_for_boston
 
@@ -265,7 +244,7 @@ test "the clerk has you cut ice for Boston, or keep it from Repeat when no more 
 }
 
 test "the clerk says that Boston is in danger, if its ice won't last and no crew can be paid" {
-  var game = with_cash(25)
+  var game = with_cash(Game(1), 25)
   game.pass_month()
   game = melted_to(after(game, [:cut(1)]), 4000)
   expect advice_for(game) == :in_danger(:boston)

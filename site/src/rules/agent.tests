@@ -1,19 +1,13 @@
 import json
+import ./calendar { january }
 import ./game { Game }
 import ./market { Market }
 import ./melting { Sawdust }
 import ./orders { Order }
 import ./room { Footprint }
+import ./setups { after }
 import ./ship { Plan }
 import ./town { Town }
-
-const january = Date { month: 0, winter: :fair }
-
-fn after(orders: [Order]) -> Game {
-  var game = Game(1)
-  for order in orders { game.carry_out(order) }
-  game
-}
 
 // A shed with an agent, and that many pounds spread over its floor and in demand.
 fn shed(town: Town, pounds: Int, demand: Int = 0) -> Port {
@@ -26,7 +20,7 @@ fn shed(town: Town, pounds: Int, demand: Int = 0) -> Port {
 }
 
 test "Boston's agent buries and restacks 300 tons, and then takes only his wage" {
-  var game = after([:cut(15), :set_agent(:boston, true)])
+  var game = after(Game(1), [:cut(15), :set_agent(:boston, true)])
   game.pass_month()
   boston = copy game.company.port(:boston)
   expect (game.company.cash, boston.sawdust, boston.market.pricing) == (334, :buried, :samples)
@@ -37,7 +31,7 @@ test "Boston's agent buries and restacks 300 tons, and then takes only his wage"
 }
 
 test "an agent buys the sawdust that he can, and quits when his wage would leave under $25" {
-  var game = after([:buy_ship(:sloop), :cut(13), :set_agent(:boston, true)])
+  var game = after(Game(1), [:buy_ship(:sloop), :cut(13), :set_agent(:boston, true)])
   for (cash, has_quit) in [(38, false), (28, false), (28, true)] {
     game.pass_month()
     boston = game.company.port(:boston)
@@ -48,8 +42,9 @@ test "an agent buys the sawdust that he can, and quits when his wage would leave
 
 test "a ship's fare comes before an agent's wage" {
   var game = after(
+    Game(1),
     List.filled(3, Order.add_sawdust(:boston))
-      + [:cut(15), :build(:havana), :set_agent(:havana, true)]
+      + [:cut(15), :build(:havana), :set_agent(:havana, true)],
   )
   game.carry_out(:set_plan(0, Plan { ..game.company.ships[0].plan, repeats: true }))
   for (cash, sawdust) in [(74, Sawdust.bare), (54, :buried), (83, :buried)] {
@@ -64,7 +59,7 @@ test "a ship's fare comes before an agent's wage" {
 
 test "Boston's agent has the first call on the money" {
   // Of $68, he takes $10 and $27 for a layer, which leaves too little to pay Havana's.
-  var game = after([:cut(18), :build(:havana), :sail(0), :add_sawdust(:havana)])
+  var game = after(Game(1), [:cut(18), :build(:havana), :sail(0), :add_sawdust(:havana)])
   game.pass_month()
   expect game.company.cash == 68
   for town in [Town.havana, :boston] { game.carry_out(:set_agent(town, true)) }
@@ -74,7 +69,7 @@ test "Boston's agent has the first call on the money" {
 
 test "an agent whose store Repeat has just emptied does nothing, and isn't paid" {
   plan = Plan { to: :havana, tons: 60, sawdust: :packed, repeats: true }
-  var game = after([:cut(3), :set_plan(0, plan), :set_agent(:boston, true)])
+  var game = after(Game(1), [:cut(3), :set_plan(0, plan), :set_agent(:boston, true)])
   game.pass_month()
   expect game.company.cash == 800 - 75 - 70 and game.company.port(:boston).market.pricing == :fair
 }

@@ -1,3 +1,8 @@
+// That month, in a year that began with a fair winter.
+pub fn fair(month: Int) -> Date { Date { month, winter: :fair } }
+
+pub const january = fair(0)
+
 expect month_and_year(0) == "January 1806"
 expect month_and_year(12) == "January 1807"
 expect month_and_year(119) == "December 1815"

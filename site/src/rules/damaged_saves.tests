@@ -7,6 +7,7 @@ import ./game { Game }
 import ./merchant { played }
 import ./news { News }
 import ./orders { Order }
+import ./setups { after, with_cash }
 import ./town { Town }
 
 // Reads all that the page reads, gives some orders, and passes a month.
@@ -73,7 +74,7 @@ test "a save with any one field damaged is refused, or else can be played" {
   (field, value) = each(
     numbers.flat_map(name => [(name, Text("-1")), (name, Text("0")), (name, Text("9"))]) + others
   )
-  text = with_field(json.encode(played(2)), "cash", "9000")
+  text = json.encode(with_cash(played(2), 9000))
   expect text.contains("\"{field}\":")
   if json.try_decode<Game>(with_field(text, field, value)) is some(game) { play_on(game) }
 }
@@ -86,8 +87,7 @@ test "a save that's edited harmlessly is still loaded" {
 }
 
 test "a save whose ship has another kind's hold is refused, since a trade couldn't take its ice" {
-  var game = json.decode<Game>(with_field(json.encode(Game(1)), "cash", "9000"))
-  for order in [Order.cut(20), :trade_ship(0, :clipper), :sail(0)] { game.carry_out(order) }
+  game = after(with_cash(Game(1), 9000), [:cut(20), :trade_ship(0, :clipper), :sail(0)])
   docked = with_field(json.encode(game), "leg", `"docked"`)
   expect json.try_decode<Game>(docked) is not none
   expect json.try_decode<Game>(with_field(docked, "rig", `"sloop"`)) is none

@@ -1,15 +1,9 @@
-import ./merchant { planned_in_1815, played, ruined }
+import ./merchant { played }
 import ./room { Footprint }
+import ./setups { after, planned_in_1815, ruined }
 import ./ship { Plan, Tons }
 
 const shuttle = Plan { to: :havana, tons: 60, sawdust: :packed, repeats: true }
-
-fn after(orders: [Order], months: Int) -> Game {
-  var game = Game(1)
-  for order in orders { game.carry_out(order) }
-  for _ in 0..months { game.pass_month() }
-  game
-}
 
 test "care for the ice makes a fortune, and the same trade without it doesn't" {
   expect played(120).company.cash > 100_000
@@ -17,21 +11,22 @@ test "care for the ice makes a fortune, and the same trade without it doesn't" {
 }
 
 test "the game ends after ten years, and takes no more orders" {
-  var game = after([], 125)
+  var game = after(Game(1), [], months: 125)
   expect game.month() == 120 and game.is_over()
   expect game.carry_out(:cut(1)) fails orders.Refusal.game_is_over
 }
 
 test "a company with no money is ruined only if it has no ice either" {
   expect ruined().is_ruined()
-  expect not after([:buy_ship(:sloop), :cut(16)], 0).is_ruined()
+  expect not after(Game(1), [:buy_ship(:sloop), :cut(16)]).is_ruined()
 }
 
 test "a company isn't ruined while its only ice is at sea" {
   plan = Plan { to: :calcutta, tons: 60, sawdust: :buried }
   game = after(
+    Game(1),
     [:buy_ship(:sloop), :cut(3), :add_sawdust(:boston), :set_plan(0, plan), :sail(0)],
-    each(0, 1),
+    months: each(0, 1),
   )
   expect game.company.cash == 18 and game.company.ports.all(port => port.stack.is_empty())
   expect not game.is_over()
@@ -43,14 +38,16 @@ test "a company with no ice goes on with one crew's wages, but not with a dollar
   var orders: List<Order> = [:cut(3), :build(:havana), :build(:rio), :set_pricing(:boston, :closed)]
   for _ in 0..2 { orders += [:add_sawdust(:havana), :add_sawdust(:rio)] }
   orders += [:set_plan(0, Plan { to: :calcutta, tons, sawdust: :dusted }), :sail(0)]
-  game = after(orders + [:set_pricing(:calcutta, :closed)], 7)
+  game = after(Game(1), orders + [:set_pricing(:calcutta, :closed)], months: 7)
   expect (game.company.cash, game.company.remaining(), game.is_ruined()) == (cash, 0, is_ruined)
 }
 
 test "a standing order sails whenever there's a whole cargo and the money for it" {
-  expect after([:cut(7), :set_plan(0, shuttle)], 8).company.ships[0].landings.map(it => it.month)
+  expect after(Game(1), [:cut(7), :set_plan(0, shuttle)], months: 8).company.ships[0].landings
+      .map(it => it.month)
     == [1, 3]
-  expect after([:buy_ship(:sloop), :cut(16), :set_plan(0, shuttle)], 1).news == [:unpaid(0)]
+  expect after(Game(1), [:buy_ship(:sloop), :cut(16), :set_plan(0, shuttle)], months: 1).news
+    == [:unpaid(0)]
 }
 
 test "Repeat sails in a port's last good month, and stays home for nothing in the next" {
@@ -86,7 +83,7 @@ test "a voyage is too late just when none of its cargo would be bought" {
 }
 
 test "a forecast leaves out the ice that a standing order is about to ship" {
-  var game = after([:cut(3)], 2)
+  var game = after(Game(1), [:cut(3)], months: 2)
   expect game.forecast(:boston).melted > 0
   game.carry_out(:set_plan(0, shuttle))
   expect game.forecast(:boston).melted == 0
@@ -95,7 +92,11 @@ test "a forecast leaves out the ice that a standing order is about to ship" {
 test "a voyage lands just what the player was told it would, in any port and any month" {
   plan = Plan { to: Town.all[each(1..7)], tons: 60, sawdust: :buried }
   sawdust: List<Order> = List.filled(3, :add_sawdust(:boston))
-  var game = after(sawdust + [:cut(16), :set_plan(0, plan)], each(0..=12 - plan.to.months_away))
+  var game = after(
+    Game(1),
+    sawdust + [:cut(16), :set_plan(0, plan)],
+    months: each(0..=12 - plan.to.months_away),
+  )
   promised = game.trial_voyage(game.company.ships[0])
   game.carry_out(:sail(0))
   for _ in 0..plan.to.months_away { game.pass_month() }
@@ -106,7 +107,11 @@ test "a voyage into a new year lands what was promised, or no less if the winter
   (this_winter, next_winter) = (Winter.all[each(0..3)], Winter.all[each(0..3)])
   plan = Plan { to: each(Town.martinique, Town.calcutta), tons: 60, sawdust: :buried }
   sawdust: List<Order> = List.filled(3, :add_sawdust(:boston))
-  var game = after(sawdust + [:cut(16), :set_plan(0, plan)], each(13 - plan.to.months_away..12))
+  var game = after(
+    Game(1),
+    sawdust + [:cut(16), :set_plan(0, plan)],
+    months: each(13 - plan.to.months_away..12),
+  )
   game.winters[0] = this_winter
   game.winters[1] = next_winter
   promised = game.trial_voyage(game.company.ships[0]).landed
@@ -134,20 +139,22 @@ test "the price that's quoted is the coming summer's, as far as the almanac has 
 
 test "the news follows one cargo from samples to a broken habit" {
   voyage: List<Order> = [:cut(3), :sail(0)]
-  expect after(voyage, 1).news is [:landed(0, _), :last_month_to_cut, :boston_needs_ice]
-  expect after(voyage, 2).news == [:awaits_orders(0), :first_customers(:havana)]
-  expect after(voyage, 6).news == [:habit_at_risk(:havana)]
-  expect after(voyage, 8).news == [:habit_broken(:boston), :habit_broken(:havana)]
+  expect after(Game(1), voyage, months: 1).news
+    is [:landed(0, _), :last_month_to_cut, :boston_needs_ice]
+  expect after(Game(1), voyage, months: 2).news == [:awaits_orders(0), :first_customers(:havana)]
+  expect after(Game(1), voyage, months: 6).news == [:habit_at_risk(:havana)]
+  expect after(Game(1), voyage, months: 8).news == [:habit_broken(:boston), :habit_broken(:havana)]
 }
 
 test "there's no alarm about a habit while a ship is on its way to save it" {
   var game = after(
+    Game(1),
     [
       :cut(20),
       :set_plan(0, Plan { ..shuttle, to: :martinique, tons: 12, repeats: false }),
       :sail(0),
     ],
-    4,
+    months: 4,
   )
   var neglected = copy game
   neglected.pass_month()
@@ -159,13 +166,13 @@ test "there's no alarm about a habit while a ship is on its way to save it" {
 
 test "the almanac warns of a mild winter in September" {
   expect Game(1).winters[3] == :mild
-  expect not after([], each(20, 31, 36)).expects_mild_winter()
-  expect after([], 32).news == [:mild_winter_ahead]
-  expect after([], 36).news == [:winter(:mild)]
+  expect not after(Game(1), [], months: each(20, 31, 36)).expects_mild_winter()
+  expect after(Game(1), [], months: 32).news == [:mild_winter_ahead]
+  expect after(Game(1), [], months: 36).news == [:winter(:mild)]
 }
 
 test "a game's mild January melts both its reserve and its cargo" {
-  var game = after([], 36)
+  var game = after(Game(1), [], months: 36)
   game.carry_out(:cut(2))
   game.carry_out(:set_plan(0, Plan { ..shuttle, tons: 8 }))
   game.carry_out(:sail(0))
@@ -190,7 +197,7 @@ test "every January's news is that year's winter, and the almanac is never wrong
 }
 
 test "any orders at all leave the books in balance" (months: List<List<Order>>) {
-  var game = after([:cut(8)], 0)
+  var game = after(Game(1), [:cut(8)])
   for month in months {
     for order in month {
       if game.refusal(order) is none { game.carry_out(order) }

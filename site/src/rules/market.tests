@@ -1,4 +1,4 @@
-fn fair(month: Int) -> Date { Date { month, winter: :fair } }
+import ./calendar { fair }
 
 fn used_to(demand: Pounds, pricing: Pricing) -> Market { Market { demand, pricing } }
 

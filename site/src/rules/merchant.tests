@@ -1,5 +1,4 @@
 // A merchant who plays by rules of thumb, for tests that need years of real trade.
-import json
 import ./game { Game }
 import ./orders { Order, crew_wages, crews_available }
 import ./port { Building }
@@ -92,23 +91,4 @@ fn tend_fleet(edit game: Game, is_careful: Bool) {
 
     attempt(edit game, :set_plan(i, plan))
   }
-}
-
-// Nothing is done until January 1815, when 15 crews fill a buried store. In that month of the
-// year, counted from 1, the sloop is given a plan for 60 buried tons.
-pub fn planned_in_1815(month: Int, to: Destination, repeats: Bool) -> Game {
-  var game = Game(1)
-  for _ in 0..108 { game.pass_month() }
-  game.carry_out(:cut(15))
-  for _ in 0..3 { game.carry_out(:add_sawdust(:boston)) }
-  for _ in 1..month { game.pass_month() }
-  game.carry_out(:set_plan(0, Plan { to, tons: 60, sawdust: :buried, repeats }))
-  game
-}
-
-// A company with two new sloops and no money, as it was saved when an order could still ruin one.
-pub fn ruined() -> Game {
-  var game = json.decode<Game>(json.encode(Game(1)).replace(`"cash":800`, `"cash":825`))
-  for _ in 0..2 { game.carry_out(:buy_ship(:sloop)) }
-  json.decode<Game>(json.encode(game).replace(`"cash":25`, `"cash":0`))
 }

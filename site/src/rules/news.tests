@@ -1,8 +1,8 @@
-import json
 import ../words { tons }
 import ./game { Game }
 import ./market { Pricing }
 import ./merchant { played }
+import ./setups { with_cash }
 import ./ship { Plan }
 
 test "there's a warning about Calcutta when the ice that's there won't last until summer" {
@@ -121,11 +121,6 @@ test "February is the last month to cut, if there's room for a crew's ice and mo
   }
 
   expect told == if is_told { [1] } else { [] }
-}
-
-fn with_cash(game: Game, cash: Int) -> Game {
-  text = json.encode(game).replace("\"cash\":{game.company.cash}", "\"cash\":{cash}")
-  json.decode<Game>(text)
 }
 
 // The warnings that this month would have begun with, had the company been as it is now.

@@ -1,22 +1,16 @@
-import json
+import ./calendar { january }
+import ./game { Game }
 import ./room { Side }
-
-const january = Date { month: 0, winter: :fair }
-
-fn after(orders: [Order]) -> Company {
-  var company = Company()
-  for order in orders { company.carry_out(order, january) }
-  company
-}
+import ./setups { after, with_cash }
 
 test "crews are paid, and their ice goes into the icehouse" {
-  company = after([:cut(3), :cut(2)])
+  company = after(Game(1), [:cut(3), :cut(2)]).company
   expect (company.cash, company.cut, company.remaining()) == (675, 200_000, 200_000)
 }
 
 test "the last crew cuts only what fits" {
-  expect after([:cut(21)]).cut == 405 * block_pounds
-  expect after([:cut(22)]) fails Refusal.store_is_full
+  expect after(Game(1), [:cut(21)]).company.cut == 405 * block_pounds
+  expect after(Game(1), [:cut(22)]) fails Refusal.store_is_full
 }
 
 test "a mild winter gives 30 tons a month, and March gives none" {
@@ -30,26 +24,25 @@ test "a mild winter gives 30 tons a month, and March gives none" {
 }
 
 test "nothing is sold on credit" {
-  expect after([:cut(16), :buy_ship(:sloop)]).cash == 0
-  expect after([:buy_ship(:brig)]) fails Refusal.no_money
+  expect after(Game(1), [:cut(16), :buy_ship(:sloop)]).company.cash == 0
+  expect after(Game(1), [:buy_ship(:brig)]) fails Refusal.no_money
 }
 
 test "with no ice, a purchase can leave one crew's wages, but not a dollar less" {
   order: Order = each(Order.buy_ship(:sloop), Order.build(:havana), Order.add_sawdust(:boston))
   (left, refusal): (Int, Refusal?) =
     each((25, none), (24, :last_wages), (0, :last_wages), (-1, :no_money))
-  text = json.encode(Company()).replace(`"cash":800`, "\"cash\":{order.cost(Company()) + left}")
-  expect order.refusal(json.decode<Company>(text), january) == refusal
+  expect with_cash(Game(1), order.cost(Company()) + left).refusal(order) == refusal
 }
 
 test "a ship can't sail empty, or twice, and a quay holds no sawdust" {
-  expect after([:sail(0)]) fails Refusal.no_ice
-  expect after([:cut(9), :sail(0), :sail(0)]) fails Refusal.impossible
-  expect after([:add_sawdust(:havana)]) fails Refusal.impossible
+  expect after(Game(1), [:sail(0)]) fails Refusal.no_ice
+  expect after(Game(1), [:cut(9), :sail(0), :sail(0)]) fails Refusal.impossible
+  expect after(Game(1), [:add_sawdust(:havana)]) fails Refusal.impossible
 }
 
 test "ice that has landed teaches nobody until it's sold" {
-  var company = after([:cut(3), :sail(0), :set_pricing(:havana, :closed)])
+  var company = after(Game(1), [:cut(3), :sail(0), :set_pricing(:havana, :closed)]).company
   company.pass_month(january)
   company.pass_month(Date { ..january, month: 1 })
   expect not company.port(:havana).stack.is_empty() and company.port(:havana).market.demand == 0
@@ -57,7 +50,7 @@ test "ice that has landed teaches nobody until it's sold" {
 }
 
 test "a ship waits at a full quay, and can bring the rest home" {
-  var company = after([:buy_ship(:sloop), :cut(6), :sail(0), :sail(1)])
+  var company = after(Game(1), [:buy_ship(:sloop), :cut(6), :sail(0), :sail(1)]).company
   company.pass_month(january)
   expect company.ships[1].leg == :anchored and company.port(:havana).stack.pounds() == 120_000
   company.carry_out(:recall(1), january)
@@ -84,12 +77,13 @@ test "an order needs a crew, a ship that exists, and a cargo or a footprint that
     Order.restack(:havana, Footprint { length: 7, width: 5 }),
     Order.restack(:havana, Footprint { length: 6, width: 6 }),
   )
-  expect after([:cut(1), order]) fails Refusal.impossible
+  expect after(Game(1), [:cut(1), order]) fails Refusal.impossible
 }
 
 test "ice that's cut later is stacked within the chosen footprint, which may be the whole floor" {
   (side, faces) = each((Side(2), 4 + 8 * 5), (Side(9), 20 + 24))
-  company = after([:restack(:boston, Footprint { length: side, width: side }), :cut(1)])
+  company =
+    after(Game(1), [:restack(:boston, Footprint { length: side, width: side }), :cut(1)]).company
   expect company.port(:boston).stack.exposed_faces() == faces
 }
 
@@ -103,6 +97,6 @@ test "an agent's town refuses orders for its price, stacking and blocks, and tak
     (:build(:havana), none),
     (:set_agent(:havana, false), none),
   )
-  company = after([:cut(1), :set_agent(:boston, true), :set_agent(:havana, true)])
+  company = after(Game(1), [:cut(1), :set_agent(:boston, true), :set_agent(:havana, true)]).company
   expect company.cash == 775 and order.refusal(company, january) == refusal
 }

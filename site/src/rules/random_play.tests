@@ -10,6 +10,7 @@ import ./melting { Sawdust }
 import ./orders { Order, crews_available }
 import ./overview { town_rows }
 import ./room { Footprint }
+import ./setups { with_cash }
 import ./ship { Plan, Rig }
 import ./town { Town }
 
@@ -48,7 +49,7 @@ fn any_plan(edit rng: random.Rng, rig: Rig) -> Plan {
 // he'd be ruined in his first year.
 fn each_month(seed: Int, check: fn(Game, Game)) {
   var rng = random.new(seed)
-  var game = json.decode<Game>(json.encode(Game(seed)).replace(`"cash":800`, `"cash":60000`))
+  var game = with_cash(Game(seed), 60_000)
   while not game.is_over() {
     for _ in 0..8 {
       order = any_order(edit rng, game)

@@ -1,4 +1,4 @@
-fn fair(month: Int) -> Date { Date { month, winter: :fair } }
+import ./calendar { fair }
 
 test "ice is free in January and precious in August" {
   expect Town.charleston.fair_price(fair(0)) == 0

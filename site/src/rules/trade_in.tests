@@ -1,19 +1,10 @@
 // Trading a ship in. The scripted merchant's July 1811 has Favorite and Trident, sloops in Boston,
 // Snowdrop, a brig in Boston, and three ships that are away.
-import json
 import ./game { Game }
 import ./merchant { played }
 import ./orders { Order, Refusal }
+import ./setups { after, home_with_ice_aboard, waiting_at_havana, with_cash }
 import ./ship { Plan, Rig, Tons }
-
-fn after(take game: Game, orders: [Order]) -> Game {
-  for order in orders { game.carry_out(order) }
-  game
-}
-
-fn with_cash(cash: Int) -> Game {
-  json.decode<Game>(json.encode(Game(1)).replace(`"cash":800`, "\"cash\":{cash}"))
-}
 
 test "a trade at a full wharf takes its price, and changes only that ship" {
   (berth, rig, cash, tons) =
@@ -38,7 +29,8 @@ test "only a plan for the whole of the old hold grows with the ship" {
     (Rig.brig, Tons(140), 350),
   )
   plan = Plan { to: :rio, tons: planned, sawdust: :dusted, repeats: each(false, true) }
-  game = after(with_cash(9000), [:buy_ship(rig), :set_plan(1, plan), :trade_ship(1, :clipper)])
+  game =
+    after(with_cash(Game(1), 9000), [:buy_ship(rig), :set_plan(1, plan), :trade_ship(1, :clipper)])
   expect game.company.ships[1].plan == Plan { ..plan, tons: kept }
 }
 
@@ -53,17 +45,26 @@ test "a trade needs a ship that's in Boston, and a larger kind" {
     (3, :clipper),
     (-1, :clipper),
   )
-  expect after(with_cash(20_000), orders + [:trade_ship(berth, rig)]) fails Refusal.impossible
+  expect after(
+    with_cash(Game(1), 20_000),
+    orders + [:trade_ship(berth, rig)],
+  ) fails Refusal.impossible
+}
+
+test "a ship that's at anchor can't be traded" {
+  game = waiting_at_havana()
+  expect game.company.ships[1].leg == :anchored
+  expect game.refusal(:trade_ship(1, :brig)) == :impossible
 }
 
 test "with no ice, a trade can leave one crew's wages, and with ice it can take the last dollar" {
   (cash, refusal): (Int, Refusal?) = each((1025, none), (1024, :last_wages), (999, :no_money))
-  expect with_cash(cash).refusal(:trade_ship(0, :brig)) == refusal
-  expect after(with_cash(1025), [:cut(1), :trade_ship(0, :brig)]).company.cash == 0
+  expect with_cash(Game(1), cash).refusal(:trade_ship(0, :brig)) == refusal
+  expect after(with_cash(Game(1), 1025), [:cut(1), :trade_ship(0, :brig)]).company.cash == 0
 }
 
 test "a new ship sails in the same month, with her own hold and wages" {
-  game = after(with_cash(5000), [:cut(20), :trade_ship(0, :clipper), :sail(0)])
+  game = after(with_cash(Game(1), 5000), [:cut(20), :trade_ship(0, :clipper), :sail(0)])
 
   // Her 350 tons take two layers of sawdust, at $59 each.
   expect game.company.cash == 5000 - 500 - 3300 - 2 * 70 - 2 * 59
@@ -71,12 +72,7 @@ test "a new ship sails in the same month, with her own hold and wages" {
 }
 
 test "ice that Boston had no room for moves to the new ship, in the sawdust that it sailed with" {
-  // The second sloop finds Havana's quay full, and then Boston's icehouse.
-  var before = after(with_cash(9000), [:buy_ship(:sloop), :cut(6), :sail(0), :sail(1)])
-  before.pass_month()
-  expect before.refusal(:trade_ship(1, :brig)) == :impossible
-  before = after(before, [:recall(1), :cut(21)])
-  before.pass_month()
+  var before = home_with_ice_aboard()
   before.carry_out(:set_plan(1, Plan { to: :rio, tons: 60, sawdust: :bare }))
   game = after(before, [:trade_ship(1, each(Rig.brig, Rig.clipper))])
   ship = game.company.ships[1]

@@ -1,7 +1,8 @@
 import test_tabs { css, wait }
 import ../helpers { figures, open_game }
-import ../rules/merchant { played, ruined }
+import ../rules/merchant { played }
 import ../rules/orders { Order }
+import ../rules/setups { ruined }
 
 with test_tabs
 

@@ -2,7 +2,7 @@ import test_tabs { BrowserTab, css, open_tab, wait }
 import ../helpers { blue, color_at, open_bare_voyage, open_game, white }
 import ../pictures/geography { along_lane }
 import ../rules/game { Game }
-import ../rules/merchant { planned_in_1815 }
+import ../rules/setups { planned_in_1815 }
 
 with test_tabs
 

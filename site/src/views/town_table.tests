@@ -2,7 +2,7 @@ import test_tabs { BrowserTab, css, wait }
 import ../helpers { open_game }
 import ../rules/game { Game }
 import ../rules/merchant { played }
-import ../rules/orders { Order }
+import ../rules/setups { after }
 
 with test_tabs
 
@@ -10,14 +10,8 @@ fn column(tab: BrowserTab, number: Int) -> List<Text> {
   tab.texts(css(".towns td:nth-child({number})"))
 }
 
-fn open_after(orders: [Order]) -> BrowserTab {
-  var game = Game(1)
-  for order in orders { game.carry_out(order) }
-  open_game(game)
-}
-
 test "the table has every town's ice, demand and price, and a name opens its port" {
-  tab = open_after([:cut(15), :sail(0)])
+  tab = open_game(after(Game(1), [:cut(15), :sail(0)]))
   expect tab.texts(css(".towns td")).chunks(6).map(row => row[..5].join(" | ")) == [
     "Boston | 240 tons | 0 tons | 6 tons | Fair",
     "Charleston | 0 tons | 0 tons | 0 tons | Samples",
@@ -32,7 +26,7 @@ test "the table has every town's ice, demand and price, and a name opens its por
 }
 
 test "a cargo at anchor is its port's, until it turns for Boston" {
-  tab = open_after([:buy_ship(:sloop), :cut(6), :sail(0), :sail(1)])
+  tab = open_game(after(Game(1), [:buy_ship(:sloop), :cut(6), :sail(0), :sail(1)]))
   expect column(tab, 3)[..3] == ["0 tons", "0 tons", "120 tons"]
 
   // Each lands with 55.6 tons, and the quay holds 60.
@@ -43,7 +37,7 @@ test "a cargo at anchor is its port's, until it turns for Boston" {
 }
 
 test "the table's switch is the port's, and marks the agent's price" {
-  tab = open_after([:cut(15)])
+  tab = open_game(after(Game(1), [:cut(15)]))
   tab.click("Agent in Boston, $10 a month")
   expect tab.is_checked("Agent, $10 a month") and column(tab, 5)[0] == "Samples"
   expect not tab.is_checked("Agent in Havana, $10 a month")

@@ -1,8 +1,8 @@
-import json
 import test_tabs { BrowserTab, css }
-import ../helpers { color_at, figures, open_game, open_saved, white }
+import ../helpers { color_at, figures, open_game, white }
 import ../rules/game { Game }
 import ../rules/merchant { played }
+import ../rules/setups { with_cash }
 
 with test_tabs
 
@@ -46,7 +46,7 @@ test "a new game's sloop has two offers, and each says that it can't be afforded
 }
 
 test "only the offer that's refused gives a reason" {
-  tab = open_saved(json.encode(Game(1)).replace(`"cash":800`, `"cash":1025`))
+  tab = open_game(with_cash(Game(1), 1025))
   expect not tab.is_disabled(brig) and tab.is_disabled(clipper)
   expect tab.texts(css(".offers button:disabled + small")) == ["You can't afford that."]
   expect tab.count(css(".offers small")) == 1
