@@ -1,6 +1,6 @@
 import json
 import test_tabs { css, open_tab, wait }
-import ./helpers { figures, open_game }
+import ./helpers { figures, open_game, totals }
 import ./rules/merchant { played }
 
 with test_tabs
@@ -46,7 +46,7 @@ test "the books still balance after someone presses things at random" {
   set_time_limit(120s)
   tab = open_game(played(each(0, 60)))
   tab.run_random_steps(40)
-  pounds = tab.texts(css(".balance dd")).filter_map(total => total.replace(",", "").to_int())
+  pounds = totals(tab).filter_map(total => total.replace(",", "").to_int())
   expect pounds[0] == pounds[1] + pounds[2] + pounds[3]
 }
 

@@ -1,7 +1,9 @@
+// The ways that page tests open a game, and read the page back.
 import json
 import test_tabs { BrowserTab, TestColor, css, open_blank_tab }
 import ./pictures/pen { Point, sharpness }
 import ./rules/game { Game }
+import ./rules/setups { after }
 import ./rules/ship { Destination, Plan }
 
 pub const white = TestColor { r: 0xf4, g: 0xfc, b: 0xff, a: 255 }
@@ -23,15 +25,47 @@ pub fn open_game(game: Game, is_touch: Bool = false) -> BrowserTab {
 
 // The company's only 60 tons sailed in January, with no sawdust.
 pub fn open_bare_voyage(to: Destination, months: Int) -> BrowserTab {
-  var game = Game(1)
-  game.carry_out(:cut(3))
-  game.carry_out(:set_plan(0, Plan { to, tons: 60, sawdust: :bare, repeats: true }))
-  for _ in 0..months { game.pass_month() }
-  open_game(game)
+  plan = Plan { to, tons: 60, sawdust: :bare, repeats: true }
+  open_game(after(Game(1), [:cut(3), :set_plan(0, plan)], months: months))
+}
+
+fn only_text(tab: BrowserTab, selector: Str) -> Text {
+  texts = tab.texts(css(selector))
+  expect texts.size == 1
+  texts[0]
 }
 
 // The month, the cash and the ice.
 pub fn figures(tab: BrowserTab) -> List<Text> { tab.texts(css(".masthead dd")) }
+
+pub fn cash(tab: BrowserTab) -> Text { only_text(tab, ".masthead #cash") }
+
+pub fn all_news(tab: BrowserTab) -> List<Text> { tab.texts(css(".news span")) }
+
+pub fn urgent_news(tab: BrowserTab) -> List<Text> { tab.texts(css(".news .urgent")) }
+
+pub fn clerk(tab: BrowserTab) -> Text { only_text(tab, ".advice span") }
+
+// Each ship's line.
+pub fn berths(tab: BrowserTab) -> List<Text> { tab.texts(css(".whereabouts")) }
+
+pub fn shown_town(tab: BrowserTab) -> Text { only_text(tab, `[aria-selected="true"]`) }
+
+// The ice in store, its exposed faces, its sawdust and this month's melt.
+pub fn store(tab: BrowserTab) -> List<Text> { tab.texts(css(".store dd")) }
+
+pub fn faces(tab: BrowserTab) -> Text { store(tab)[1] }
+
+pub fn summer_loss(tab: BrowserTab) -> Text { only_text(tab, ".summer b") }
+
+pub fn demand(tab: BrowserTab) -> Text { only_text(tab, "#demand b") }
+
+pub fn marked_price(tab: BrowserTab) -> Text { only_text(tab, `.market [aria-pressed="true"]`) }
+
+pub fn outlook(tab: BrowserTab) -> Text { only_text(tab, "#outlook") }
+
+// The pounds cut, sold, melted and remaining.
+pub fn totals(tab: BrowserTab) -> List<Text> { tab.texts(css(".balance dd")) }
 
 // Converts a point in a picture's own units to pixels on the screen.
 fn on_screen(tab: BrowserTab, canvas: Str, point: Point) -> Point {

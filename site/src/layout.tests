@@ -1,6 +1,6 @@
 // What can be seen and reached in windows of real sizes.
 import test_tabs { BoundingBox, BrowserTab, css }
-import ./helpers { open_game }
+import ./helpers { faces, marked_price, open_game, totals }
 import ./rules/game { Game }
 import ./rules/merchant { played }
 
@@ -45,7 +45,7 @@ test "on a small laptop, the wheel brings the prices into view, and Dear can be 
   scroll_to(tab, css(".market .segmented"), height)
   expect not tab.bounding_box(css(".port")).overlaps(tab.bounding_box(css(".ledger")))
   tab.click("Dear $21/ton")
-  expect tab.texts(css(`.market [aria-pressed="true"]`)) == ["Dear $21/ton"]
+  expect marked_price(tab) == "Dear $21/ton"
 }
 
 test "all of Years of trade can be scrolled to, and the port is never drawn over it" {
@@ -54,7 +54,7 @@ test "all of Years of trade can be scrolled to, and the port is never drawn over
   tab = open_game(played(66))
   tab.resize(width, height)
   for target in [".balance", "#chronicle"] { scroll_to(tab, css(target), height) }
-  expect tab.texts(css(".balance dd")) == ["8,361,499", "4,139,628", "3,401,123", "820,748"]
+  expect totals(tab) == ["8,361,499", "4,139,628", "3,401,123", "820,748"]
   expect not tab.overflows_horizontally(css(".ledger .sideways"))
   scroll_through(tab, height, () => {
     expect not tab.bounding_box(css(".port")).overlaps(tab.bounding_box(css(".ledger")))
@@ -142,7 +142,7 @@ test "a finger or a mouse can drag Length and Width to every number from 1 to 9"
     drag_through(tab, slider, [1, 2, 3, 4, 5, 6, 7, 8, 9, 6], is_touch)
   }
 
-  expect tab.texts(css(".store dd"))[1] == "156"
+  expect faces(tab) == "156"
 }
 
 test "at any width from 360 pixels, each of the port's sliders has 4 pixels for every notch" {

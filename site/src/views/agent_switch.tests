@@ -1,6 +1,8 @@
 import json
 import test_tabs { BrowserTab, css, wait }
-import ../helpers { figures, open_game, open_saved }
+import ../helpers {
+  cash, figures, marked_price, open_game, open_saved, store, summer_loss, urgent_news,
+}
 import ../rules/game { Game }
 import ../rules/merchant { played }
 import ../rules/orders { Order }
@@ -22,7 +24,7 @@ test "an agent takes over his own town's price and stacking, and the controls sa
   expect not tab.is_checked(agent) and refused_controls(tab) == [] and not tab.is_visible(reason)
   tab.click(agent)
   expect refused_controls(tab) == ["Length", "Width", "Samples", "Fair", "Dear", "Closed"]
-  expect tab.is_visible(reason) and figures(tab)[1] == "$800"
+  expect tab.is_visible(reason) and cash(tab) == "$800"
   tab.click("Charleston")
   expect not tab.is_checked(agent) and not tab.is_disabled("Length")
 }
@@ -47,21 +49,17 @@ test "a game that was saved before there were agents opens with none" {
   expect figures(tab)[0] == "April 1806" and not tab.is_checked(agent)
 }
 
-fn marked(tab: BrowserTab) -> List<Text> { tab.texts(css(`.market [aria-pressed="true"]`)) }
-
-fn store(tab: BrowserTab) -> List<Text> { tab.texts(css(".store dd")) }
-
 test "an agent's price is marked as soon as he's hired, and his work shows in February" {
   var game = Game(1)
   game.carry_out(:cut(15))
   tab = open_game(game)
-  expect marked(tab) == ["Fair"] and tab.texts(css(".summer b")) == ["35%"]
+  expect marked_price(tab) == "Fair" and summer_loss(tab) == "35%"
   tab.click(agent)
-  expect marked(tab) == ["Samples"] and tab.texts(css(".summer b")) == ["9%"]
+  expect marked_price(tab) == "Samples" and summer_loss(tab) == "9%"
   tab.click(agent)
-  expect marked(tab) == ["Fair"]
+  expect marked_price(tab) == "Fair"
   for control in [agent, "Next month"] { tab.click(control) }
-  expect figures(tab)[1] == "$334" and store(tab)[1..3] == ["219", "Buried"]
+  expect cash(tab) == "$334" and store(tab)[1..3] == ["219", "Buried"]
   expect (tab.value("Length"), tab.value("Width")) == ("7", "9")
 }
 
@@ -95,8 +93,8 @@ test "Run stops when an agent quits, and he leaves his price behind" {
   tab.click("Run")
   wait(4s)
   expect figures(tab)[..2] == ["April 1806", "$28"]
-  expect tab.texts(css(".news .urgent")) == ["Your agent in Boston has quit, for want of wages."]
-  expect not tab.is_checked(agent) and marked(tab) == ["Samples"]
+  expect urgent_news(tab) == ["Your agent in Boston has quit, for want of wages."]
+  expect not tab.is_checked(agent) and marked_price(tab) == "Samples"
 }
 
 test "How to play explains agents" {

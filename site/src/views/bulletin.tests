@@ -1,6 +1,6 @@
 import json
 import test_tabs { BrowserTab, css, open_tab, wait }
-import ../helpers { figures, open_game, open_saved }
+import ../helpers { cash, clerk, demand, figures, all_news, open_game, open_saved, urgent_news }
 import ../rules/game { Game }
 import ../rules/news { News }
 import ../rules/room { Footprint }
@@ -12,15 +12,12 @@ with test_tabs
 test "the bulletin reports a landing, and then puts the idle ship first" {
   tab = open_tab("/")
   for button in ["Cut 180 tons $225", "Sail $70", "Next month"] { tab.click(button) }
-  expect tab.texts(css(".news span"))
-    == [last_call, "Favorite reached Havana with 55.6 tons of her 60 tons."]
-  expect tab.texts(css(".advice span")) == ["More sawdust would slow the melting in Boston."]
+  expect all_news(tab) == [last_call, "Favorite reached Havana with 55.6 tons of her 60 tons."]
+  expect clerk(tab) == "More sawdust would slow the melting in Boston."
   tab.click("Next month")
-  expect tab.texts(css(".news span"))
+  expect all_news(tab)
     == ["Favorite is home, and awaits orders.", "Havana has got a taste for ice."]
 }
-
-fn warnings(tab: BrowserTab) -> List<Text> { tab.texts(css(".news .urgent")) }
 
 // Presses Run, and returns the month that it has reached once it's had time for that many.
 fn run_for(tab: BrowserTab, months: Int) -> Text {
@@ -45,12 +42,12 @@ test "Run stops in each summer month to warn of a Closed stall, until it's opene
   for button in ["Havana", "Closed"] { tab.click(button) }
   for month in ["June 1806", "July 1806", "August 1806"] {
     expect run_for(tab, 4) == month
-    expect warnings(tab) == ["Havana will lose the habit unless its stall opens this summer."]
+    expect urgent_news(tab) == ["Havana will lose the habit unless its stall opens this summer."]
   }
 
   for button in ["Fair $20/ton", "Next month"] { tab.click(button) }
-  expect tab.texts(css(".news span")) == ["No news this month."]
-  expect tab.texts(css("#demand b")) != ["0 tons"]
+  expect all_news(tab) == ["No news this month."]
+  expect demand(tab) != "0 tons"
 }
 
 const last_call = "This is the last month to cut ice."
@@ -62,7 +59,7 @@ test "Run stops for the last month to cut, unless the store is full" {
   var game = Game(1)
   game.carry_out(:cut(crews))
   tab = open_game(game)
-  expect run_for(tab, 2) == month and warnings(tab) == expected
+  expect run_for(tab, 2) == month and urgent_news(tab) == expected
 }
 
 const bostons_warning =
@@ -75,7 +72,7 @@ test "Run stops in February if Boston would have no ice for the summer" {
   var game = Game(1)
   if crews > 0 { game.carry_out(:cut(crews)) }
   tab = open_game(game)
-  expect run_for(tab, 2) == month and warnings(tab) == expected
+  expect run_for(tab, 2) == month and urgent_news(tab) == expected
 }
 
 test "Run stops for a town that needs a ship, and for the almanac" {
@@ -93,14 +90,14 @@ test "Run stops for a town that needs a ship, and for the almanac" {
   game.carry_out(:sail(0))
   for _ in 0..march { game.pass_month() }
   tab = open_game(game)
-  expect run_for(tab, 8) == month and warnings(tab) == [warning] and tab.is_visible("Run")
+  expect run_for(tab, 8) == month and urgent_news(tab) == [warning] and tab.is_visible("Run")
 }
 
 // Whether every line of every headline lies within the news box, and that within a phone's screen.
 fn fits_a_phone(tab: BrowserTab) -> Bool {
   tab.resize(390, 800)
   box = tab.bounding_box(css(".news"))
-  not tab.overflows_horizontally(css("html")) and tab.texts(css(".news span")).all(text => {
+  not tab.overflows_horizontally(css("html")) and all_news(tab).all(text => {
     lines = tab.bounding_box(css(".news span", text: text))
     lines.y >= box.y and lines.y + lines.height <= box.y + box.height
   })
@@ -124,7 +121,7 @@ test "three towns that lose the habit in one month share a headline, which fits 
   game.carry_out(:sail(1))
   for _ in 2..8 { game.pass_month() }
   tab = open_game(game)
-  expect tab.texts(css(".news span")) == [
+  expect all_news(tab) == [
     "Boston has run out of ice.",
     "After a summer without ice, Charleston, Havana and New Orleans have lost the habit.",
   ]
@@ -141,7 +138,7 @@ test "a month that's full of news has none of it cut off on a phone" {
   var game = Game(1)
   game.pass_month()
   tab = open_saved(json.encode(game).replace(json.encode(game.news), json.encode(news)))
-  expect tab.texts(css(".news span")) == [
+  expect all_news(tab) == [
     "Favorite is home, and awaits orders.",
     "Charleston and Havana will lose the habit unless ice reaches them this summer. Ships must be on their way this month.",
     "Charleston and Havana will lose the habit unless their stalls open this summer.",
@@ -150,8 +147,6 @@ test "a month that's full of news has none of it cut off on a phone" {
   ]
   expect fits_a_phone(tab)
 }
-
-fn clerk(tab: BrowserTab) -> Text { tab.texts(css(".advice span")).join("") }
 
 const all_in_hand = "All's in hand. Go on to next month."
 
@@ -171,9 +166,9 @@ test "in the last month to save Havana's habit, the clerk says to send Favorite,
   tab = open_july()
   expect clerk(tab) == send_favorite
   tab.click("Sail $52")
-  expect figures(tab)[1] == "$631" and clerk(tab) == all_in_hand
+  expect cash(tab) == "$631" and clerk(tab) == all_in_hand
   for button in ["Next month", "Next month", "Havana"] { tab.click(button) }
-  expect figures(tab)[0] == "September 1806" and tab.texts(css("#demand b")) == ["19.1 tons"]
+  expect figures(tab)[0] == "September 1806" and demand(tab) == "19.1 tons"
 }
 
 test "the clerk names a ship that's planned for elsewhere, and only the town once she has gone" {

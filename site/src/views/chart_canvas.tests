@@ -1,5 +1,5 @@
 import test_tabs { css, open_tab, wait }
-import ../helpers { amber, color_at, point_at, white }
+import ../helpers { amber, color_at, point_at, shown_town, white }
 
 with test_tabs
 
@@ -21,6 +21,6 @@ test "a click on a town shows its port, and one on the open sea changes nothing"
     point_at(tab, "#chart", point)
     tab.pointer_down()
     tab.pointer_up()
-    expect tab.texts(css("[aria-selected=true]")) == ["Rio"]
+    expect shown_town(tab) == "Rio"
   }
 }

@@ -1,5 +1,5 @@
 import test_tabs { css, wait }
-import ../helpers { figures, open_game }
+import ../helpers { figures, open_game, outlook }
 import ../rules/merchant { played }
 import ../rules/orders { Order }
 import ../rules/setups { ruined }
@@ -56,5 +56,5 @@ test "ice that's left when the books close isn't said to be about to sell" {
   game.pass_month()
   tab = open_game(game)
   tab.click("Havana")
-  expect tab.texts(css("#outlook")) == ["The books are closed."]
+  expect outlook(tab) == "The books are closed."
 }

@@ -1,12 +1,12 @@
 import test_tabs { BrowserTab, css, open_tab, wait }
-import ../helpers { blue, color_at, open_bare_voyage, open_game, white }
+import ../helpers {
+  berths, blue, cash, color_at, demand, figures, all_news, open_bare_voyage, open_game, white,
+}
 import ../pictures/geography { along_lane }
 import ../rules/game { Game }
 import ../rules/setups { planned_in_1815 }
 
 with test_tabs
-
-fn berths(tab: BrowserTab) -> List<Text> { tab.texts(css(".whereabouts")) }
 
 fn with_ice() -> BrowserTab {
   tab = open_tab("/")
@@ -23,11 +23,11 @@ test "a cargo lands as promised, and its samples start a habit" {
   tab.click("Next month")
   tab.click("Havana")
   expect berths(tab) == ["Sailing home, 1 month from Boston."]
-  expect tab.is_visible("55.6 tons of 60") and tab.texts(css("#demand b")) == ["0 tons"]
+  expect tab.is_visible("55.6 tons of 60") and demand(tab) == "0 tons"
 
   // The curious take 8.75 tons at $3, and half of that becomes a habit.
   tab.click("Next month")
-  expect tab.texts(css("#cash, #demand b")) == ["$531", "4.4 tons"]
+  expect (cash(tab), demand(tab)) == ("$531", "4.4 tons")
 }
 
 test "the fare follows the plan, and a plan made at sea is for the next voyage" {
@@ -48,7 +48,7 @@ test "sawdust that's ordered at sea saves none of the cargo" {
   tab.click("Next month")
 
   // Its 74 bare faces lose 300 pounds each.
-  expect tab.texts(css(".news span")) == [
+  expect all_news(tab) == [
     "This is the last month to cut ice.",
     "Favorite reached Havana with 48.9 tons of her 60 tons.",
   ]
@@ -60,7 +60,7 @@ test "a ship on repeat sails by herself, and a new ship has her own orders" {
   tab.click("60-ton sloop $400")
   tab.click("Next month")
   expect berths(tab)[0] == "Sailing home, 1 month from Boston."
-  expect berths(tab)[1].starts_with("In Boston.") and tab.texts(css("#cash")) == ["$105"]
+  expect berths(tab)[1].starts_with("In Boston.") and cash(tab) == "$105"
 }
 
 test "a cargo shows white on the chart, and leaves with its ship" {
@@ -97,7 +97,7 @@ test "a fare charges for sawdust for the 20 tons that sail, and not the 60 that 
   tab.type("Packing", "Buried in sawdust")
   expect tab.value("Cargo") == "60"
   tab.click("Sail $62")
-  expect tab.texts(css("#cash")) == ["$713"]
+  expect cash(tab) == "$713"
 }
 
 test "a ship's line says when she'd land too late, and she can still be sailed by hand" {
@@ -121,12 +121,12 @@ test "a ship that would take the last crew's wages can't be bought, though crews
   tab.resize(1280, 1000)
   sloop = "60-ton sloop $400"
   tab.click(sloop)
-  expect tab.is_disabled(sloop) and tab.texts(css("#cash")) == ["$400"]
+  expect tab.is_disabled(sloop) and cash(tab) == "$400"
   tab.hover(sloop)
   wait(1s)
   expect tab.is_visible("With no ice, you must keep a crew's wages.")
   tab.type("Crews", "16")
   tab.click("Cut 320 tons $400")
   tab.click("Next month")
-  expect tab.texts(css(".masthead dd")) == ["February 1806", "$0", "320 tons"]
+  expect figures(tab) == ["February 1806", "$0", "320 tons"]
 }

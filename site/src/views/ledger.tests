@@ -1,6 +1,8 @@
 import json
 import test_tabs { BrowserTab, TestColor, css, open_tab }
-import ../helpers { amber, blue, color_at, open_bare_voyage, open_game, open_saved, white }
+import ../helpers {
+  amber, blue, color_at, all_news, open_bare_voyage, open_game, open_saved, totals, white,
+}
 import ../rules/game { Game }
 import ../rules/merchant { played }
 import ../rules/orders { Order }
@@ -10,12 +12,12 @@ with test_tabs
 
 test "the ledger accounts for every pound of a first voyage" {
   tab = open_tab("/")
-  expect tab.texts(css(".balance dd")) == ["0", "0", "0", "0"]
+  expect totals(tab) == ["0", "0", "0", "0"]
   tab.type("Cargo", "8")
   for button in ["Cut 180 tons $225", "Sail $54", "Next month", "Next month"] { tab.click(button) }
 
   // The cargo's 20 faces lose 120 pounds each at sea, and all the rest is sold at $3 a ton.
-  expect tab.texts(css(".balance dd")) == ["360,000", "13,600", "2,400", "344,000"]
+  expect totals(tab) == ["360,000", "13,600", "2,400", "344,000"]
   expect tab.texts(css(".ledger td"))
     == ["1806", "fair", "180 tons", "6.8 tons", "1.2 tons", "172 tons", "$20"]
 }
@@ -70,7 +72,7 @@ test "two cargoes that reach Havana together make one bar, of 90 tons with 78.4 
   for ship in 0..2 { game.carry_out(:sail(ship)) }
   tab = open_game(game)
   tab.click("Next month")
-  expect tab.texts(css(".news span"))[1..] == [
+  expect all_news(tab)[1..] == [
     "Favorite reached Havana with 22.8 tons of her 30 tons.",
     "Trident reached Havana with 55.6 tons of her 60 tons.",
   ]

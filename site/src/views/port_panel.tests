@@ -1,11 +1,9 @@
 import test_tabs { BrowserTab, css, open_tab }
-import ../helpers { open_game }
+import ../helpers { cash, demand, open_game, outlook, store, summer_loss }
 import ../rules/game { Game }
 import ../rules/merchant { played }
 
 with test_tabs
-
-fn store(tab: BrowserTab) -> List<Text> { tab.texts(css(".store dd")) }
 
 fn with_100_tons() -> BrowserTab {
   tab = open_tab("/")
@@ -22,12 +20,12 @@ test "the sliders restack the ice, and sawdust slows the summer's loss" {
   // A top of 25 and four sides of 20 each lose 960 pounds a face at 80 degrees. That's 100,800
   // pounds, less the 640 that each corner pile doesn't have.
   expect store(tab) == ["100 tons of 405", "105", "Bare", "0 tons 0%"]
-  expect tab.texts(css(".summer b")) == ["49%"]
+  expect summer_loss(tab) == "49%"
   for _ in 0..3 { tab.click("Add sawdust $27") }
-  expect tab.texts(css(".summer b")) == ["13%"] and not tab.is_visible("Add sawdust $27")
+  expect summer_loss(tab) == "13%" and not tab.is_visible("Add sawdust $27")
   tab.type("Width", "4")
   expect store(tab) == ["100 tons of 405", "110", "Buried", "0 tons 0%"]
-  expect tab.texts(css("#cash")) == ["$594"]
+  expect cash(tab) == "$594"
 }
 
 test "the ice melts by just what the page said it would" {
@@ -48,7 +46,7 @@ test "Boston buys at the chosen price once it's warm" {
   tab.click("Dear $5/ton")
   expect tab.is_visible("This month, 3.6 tons will sell for $18.")
   tab.click("Next month")
-  expect tab.texts(css("#cash, #demand b")) == ["$693", "5.8 tons"]
+  expect (cash(tab), demand(tab)) == ("$693", "5.8 tons")
 }
 
 test "building in one port leaves the others as they were" {
@@ -66,8 +64,7 @@ test "once a mild year's summer is over, a port quotes the next one's price" {
   // This is October 1809, when a cargo for Calcutta would be sold in 1810.
   tab = open_game(played(45))
   tab.click("Calcutta")
-  expect tab.texts(css("#outlook"))
-    == ["There's no ice here. At the height of summer, a fair price is $80 a ton."]
+  expect outlook(tab) == "There's no ice here. At the height of summer, a fair price is $80 a ton."
 }
 
 test "Rio's fair price is half as much again in a mild year" {

@@ -1,5 +1,5 @@
 import test_tabs { BrowserTab, css, wait }
-import ../helpers { open_game }
+import ../helpers { open_game, shown_town }
 import ../rules/game { Game }
 import ../rules/merchant { played }
 import ../rules/setups { after }
@@ -22,7 +22,7 @@ test "the table has every town's ice, demand and price, and a name opens its por
     "Calcutta | 0 tons | 0 tons | 0 tons | Samples $11/ton",
   ]
   tab.click("Open Havana")
-  expect tab.texts(css(`.port [aria-selected="true"]`)) == ["Havana"]
+  expect shown_town(tab) == "Havana"
 }
 
 test "a cargo at anchor is its port's, until it turns for Boston" {

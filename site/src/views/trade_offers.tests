@@ -1,5 +1,5 @@
 import test_tabs { BrowserTab, css }
-import ../helpers { color_at, figures, open_game, white }
+import ../helpers { cash, color_at, figures, open_game, white }
 import ../rules/game { Game }
 import ../rules/merchant { played }
 import ../rules/setups { with_cash }
@@ -32,8 +32,6 @@ fn plan(tab: BrowserTab, ship: Str) -> (Text, Text, Text, Bool) {
     tab.is_checked(in_berth(ship, "[role=switch]")),
   )
 }
-
-fn cash(tab: BrowserTab) -> Text { figures(tab)[1] }
 
 test "a new game's sloop has two offers, and each says that it can't be afforded" {
   tab = open_game(Game(1))

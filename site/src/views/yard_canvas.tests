@@ -1,5 +1,5 @@
 import test_tabs { BrowserTab, css, open_tab, wait }
-import ../helpers { color_at, point_at, white }
+import ../helpers { color_at, faces, point_at, white }
 
 with test_tabs
 
@@ -29,8 +29,6 @@ test "the stack is drawn to its height, and blushes when it starts to melt" {
 
 // The front corner of the floor is four squares from the middle along each side.
 const front_corner = (280.0, 288.0)
-
-fn faces(tab: BrowserTab) -> Text { tab.texts(css(".store dd"))[1] }
 
 fn carry(tab: BrowserTab, from: Point, to: Point) {
   point_at(tab, "#yard", from)
