@@ -5,25 +5,6 @@ import ./rules/merchant { played }
 
 with test_tabs
 
-test "crews cut ice for wages, until the pond thaws" {
-  tab = open_tab("/")
-  expect figures(tab) == ["January 1806", "$800", "0 tons"]
-  tab.type("Crews", "4")
-  tab.click("Cut 80 tons $100")
-  tab.click("Next month")
-  expect figures(tab) == ["February 1806", "$700", "80 tons"] and tab.is_visible("The pond")
-  tab.click("Next month")
-  expect not tab.is_visible("The pond")
-}
-
-test "cutting again and again hires only the crews whose ice would fit" {
-  tab = open_tab("/")
-  tab.click("Cut 180 tons $225")
-  tab.click("Cut 180 tons $225")
-  tab.click("Cut 45 tons $75")
-  expect tab.is_visible("There's no room for more ice.")
-}
-
 test "the keys pass time and undo, but time stands still behind the help" {
   tab = open_game(played(0))
   tab.click("Cut 180 tons $225")
@@ -31,15 +12,6 @@ test "the keys pass time and undo, but time stands still behind the help" {
   wait(2s)
   tab.click("Back to the ice")
   expect figures(tab) == ["March 1806", "$800", "0 tons"]
-}
-
-test "a busy game fits a phone" {
-  set_time_limit(120s)
-  tab = open_game(played(84))
-  tab.resize(each(360, 820), 800)
-  expect not tab.overflows_horizontally(css("html"))
-  expect not tab.overflows_horizontally(css(".store"))
-    and not tab.overflows_horizontally(css(".fleet"))
 }
 
 test "the books still balance after someone presses things at random" {

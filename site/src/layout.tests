@@ -91,6 +91,15 @@ test "on any screen, the port's controls all scroll into view, and no panel is o
   expect were_seen.size >= 14 and not were_seen.has(false)
 }
 
+test "a busy game fits a phone" {
+  set_time_limit(120s)
+  tab = open_game(played(84))
+  tab.resize(each(360, 820), 800)
+  expect not tab.overflows_horizontally(css("html"))
+  expect not tab.overflows_horizontally(css(".store"))
+    and not tab.overflows_horizontally(css(".fleet"))
+}
+
 const thumb_width = 16.0
 
 // How far along a slider that number's notch is.

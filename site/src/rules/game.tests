@@ -1,14 +1,8 @@
-import ./merchant { played }
 import ./room { Footprint }
 import ./setups { after, planned_in_1815, ruined }
 import ./ship { Plan, Tons }
 
 const shuttle = Plan { to: :havana, tons: 60, sawdust: :packed, repeats: true }
-
-test "care for the ice makes a fortune, and the same trade without it doesn't" {
-  expect played(120).company.cash > 100_000
-  expect played(120, is_careful: false).company.cash < 5000
-}
 
 test "the game ends after ten years, and takes no more orders" {
   var game = after(Game(1), [], months: 125)
@@ -135,33 +129,6 @@ test "the price that's quoted is the coming summer's, as far as the almanac has 
 
     game.pass_month()
   }
-}
-
-test "the news follows one cargo from samples to a broken habit" {
-  voyage: List<Order> = [:cut(3), :sail(0)]
-  expect after(Game(1), voyage, months: 1).news
-    is [:landed(0, _), :last_month_to_cut, :boston_needs_ice]
-  expect after(Game(1), voyage, months: 2).news == [:awaits_orders(0), :first_customers(:havana)]
-  expect after(Game(1), voyage, months: 6).news == [:habit_at_risk(:havana)]
-  expect after(Game(1), voyage, months: 8).news == [:habit_broken(:boston), :habit_broken(:havana)]
-}
-
-test "there's no alarm about a habit while a ship is on its way to save it" {
-  var game = after(
-    Game(1),
-    [
-      :cut(20),
-      :set_plan(0, Plan { ..shuttle, to: :martinique, tons: 12, repeats: false }),
-      :sail(0),
-    ],
-    months: 4,
-  )
-  var neglected = copy game
-  neglected.pass_month()
-  expect neglected.news.has(:habit_at_risk(:martinique))
-  game.carry_out(:sail(0))
-  game.pass_month()
-  expect not game.news.has(:habit_at_risk(:martinique))
 }
 
 test "the almanac warns of a mild winter in September" {

@@ -92,3 +92,8 @@ fn tend_fleet(edit game: Game, is_careful: Bool) {
     attempt(edit game, :set_plan(i, plan))
   }
 }
+
+test "care for the ice makes a fortune, and the same trade without it doesn't" {
+  expect played(120).company.cash > 100_000
+  expect played(120, is_careful: false).company.cash < 5000
+}

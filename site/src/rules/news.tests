@@ -2,7 +2,7 @@ import ../words { tons }
 import ./game { Game }
 import ./market { Pricing }
 import ./merchant { played }
-import ./setups { with_cash }
+import ./setups { after, with_cash }
 import ./ship { Plan }
 
 test "there's a warning about Calcutta when the ice that's there won't last until summer" {
@@ -176,4 +176,24 @@ test "Calcutta's warning counts on its agent's reserve, unless Repeat's fares wi
   expect warnings(game).has(:habit_at_risk(:calcutta)) == is_warned
   for _ in 38..44 { game.pass_month() }
   expect game.news.has(:habit_broken(:calcutta)) == is_warned
+}
+
+test "the news follows one cargo from samples to a broken habit" {
+  voyage: List<Order> = [:cut(3), :sail(0)]
+  expect after(Game(1), voyage, months: 1).news
+    is [:landed(0, _), :last_month_to_cut, :boston_needs_ice]
+  expect after(Game(1), voyage, months: 2).news == [:awaits_orders(0), :first_customers(:havana)]
+  expect after(Game(1), voyage, months: 6).news == [:habit_at_risk(:havana)]
+  expect after(Game(1), voyage, months: 8).news == [:habit_broken(:boston), :habit_broken(:havana)]
+}
+
+test "there's no alarm about a habit while a ship is on its way to save it" {
+  plan = Plan { to: :martinique, tons: 12, sawdust: :packed }
+  var game = after(Game(1), [:cut(20), :set_plan(0, plan), :sail(0)], months: 4)
+  var neglected = copy game
+  neglected.pass_month()
+  expect neglected.news.has(:habit_at_risk(:martinique))
+  game.carry_out(:sail(0))
+  game.pass_month()
+  expect not game.news.has(:habit_at_risk(:martinique))
 }

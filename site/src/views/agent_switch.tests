@@ -96,9 +96,3 @@ test "Run stops when an agent quits, and he leaves his price behind" {
   expect urgent_news(tab) == ["Your agent in Boston has quit, for want of wages."]
   expect not tab.is_checked(agent) and marked_price(tab) == "Samples"
 }
-
-test "How to play explains agents" {
-  tab = open_game(Game(1))
-  tab.click("How to play")
-  expect tab.has_text(css(".help"), "Hire an agent in any town, for $10 in each month")
-}

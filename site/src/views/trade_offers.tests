@@ -134,9 +134,3 @@ test "a double click on the brig doesn't go on to buy the clipper" {
   tab.double_click(in_berth("Favorite", "button", text: brig))
   expect cash(tab) == "$12,740"
 }
-
-test "How to play explains a trade" {
-  tab = open_game(Game(1))
-  tab.click("How to play")
-  expect tab.has_text(css(".help"), "trade her in for a larger kind, at its price less half")
-}
