@@ -46,6 +46,11 @@ pub fn urgent_news(tab: BrowserTab) -> List<Text> { tab.texts(css(".news .urgent
 
 pub fn clerk(tab: BrowserTab) -> Text { only_text(tab, ".advice span") }
 
+// A target within that ship's berth.
+pub fn in_berth(ship: Str, selector: Str, text: Str? = none) -> Text {
+  css(".berth[aria-label=\"{ship}\"] {selector}", text: text)
+}
+
 // Each ship's line.
 pub fn berths(tab: BrowserTab) -> List<Text> { tab.texts(css(".whereabouts")) }
 

@@ -27,6 +27,12 @@ pub fn with_cash(game: Game, cash: Int) -> Game {
   edited(game, [("\"cash\":{game.company.cash}", "\"cash\":{cash}")])
 }
 
+pub fn with_demand_in_boston(game: Game, pounds: Int) -> Game {
+  boston = json.encode(game.company.port(:boston))
+  demand = game.company.port(:boston).market.demand
+  edited(game, [(boston, boston.replace("\"demand\":{demand}", "\"demand\":{pounds}"))])
+}
+
 // The same game, after all but that many pounds of Boston's ice have melted.
 pub fn melted_to(game: Game, pounds: Int) -> Game {
   (store, melted) = (game.company.port(:boston).stack, game.company.melted)

@@ -1,9 +1,13 @@
 import json
 import test_tabs { BrowserTab, css, open_tab, wait }
-import ../helpers { cash, clerk, demand, figures, all_news, open_game, open_saved, urgent_news }
+import ../helpers {
+  all_news, cash, clerk, demand, figures, in_berth, marked_price, open_game, open_saved,
+  urgent_news,
+}
 import ../rules/game { Game }
 import ../rules/news { News }
 import ../rules/room { Footprint }
+import ../rules/setups { after, with_demand_in_boston }
 import ../rules/ship { Plan }
 import ../rules/town { Town }
 
@@ -200,4 +204,41 @@ test "the clerk says to open Boston's stall, until it's open" {
   expect clerk(tab) == "Open the stall in Boston, or the habit will be lost."
   tab.click("Fair $6/ton")
   expect clerk(tab) == all_in_hand
+}
+
+test "a ship on Repeat whose fare can't be paid is in the news, and no crew can be paid either" {
+  tab = open_game(after(Game(1), [:cut(16), :buy_ship(:sloop)]))
+  for control in [in_berth("Favorite", "[role=switch]"), "Next month"] { tab.click(control) }
+  expect all_news(tab) == ["Favorite couldn't sail, for want of money."]
+  expect tab.texts(css(".pond p")) == ["You can't afford another crew."]
+}
+
+test "two agents who quit in one month share a headline" {
+  tab = open_game(after(Game(1), [:cut(12), :buy_ship(:sloop), :sail(0)], months: 1))
+  expect cash(tab) == "$30"
+  for town in ["Boston", "Havana"] { tab.click("Agent in {town}, $10 a month") }
+  tab.click("Next month")
+  expect all_news(tab).filter(text => text.contains("quit"))
+    == ["Your agents in Boston and Havana have quit, for want of wages."]
+  expect cash(tab) == "$56"
+}
+
+test "at just two thirds of the possible demand, the clerk stops the samples and an agent asks Fair" {
+  game = after(Game(1), [:cut(9), :set_pricing(:boston, :samples)])
+  tab = open_game(with_demand_in_boston(game, 20_000))
+  expect clerk(tab) == "Boston has the habit now. Stop the samples, and ask a proper price."
+  tab.click("Agent, $10 a month")
+  expect marked_price(tab) == "Fair"
+}
+
+test "a pound short of two thirds, the clerk lets the samples go on" {
+  game = after(Game(1), [:cut(9), :set_pricing(:boston, :samples)])
+  expect clerk(open_game(with_demand_in_boston(game, 19_999)))
+    == "The stack in Boston shows the air too many faces. Try another length and width."
+}
+
+test "the clerk says to cut for Boston, once all of its ice has been shipped" {
+  tab = open_game(after(Game(1), [:cut(3)]))
+  for button in ["Sail $70", "Next month"] { tab.click(button) }
+  expect clerk(tab) == "Cut ice now, and keep enough in Boston to last until June."
 }

@@ -2,7 +2,7 @@ import test_tabs { css, wait }
 import ../helpers { figures, open_game, outlook }
 import ../rules/merchant { played }
 import ../rules/orders { Order }
-import ../rules/setups { ruined }
+import ../rules/setups { after, ruined, with_cash }
 
 with test_tabs
 
@@ -26,6 +26,20 @@ test "a careful merchant is crowned" {
   tab = open_game(played(120))
   expect tab.is_visible("The Ice King")
   expect tab.has_text(css(".ending p"), "sold 58% of it, and lost 42%")
+}
+
+test "the title goes by the cash that the ten years end with" {
+  set_time_limit(120s)
+  (fortune, earned) = each(
+    (4999, "A seller of puddles"),
+    (5000, "An honest ice dealer"),
+    (39_999, "An honest ice dealer"),
+    (40_000, "A merchant prince"),
+    (99_999, "A merchant prince"),
+    (100_000, "The Ice King"),
+  )
+  tab = open_game(after(with_cash(Game(1), fortune), [], months: 120))
+  expect tab.texts(css(".ending h2")) == [earned]
 }
 
 test "a saved game that's ruined still opens" {

@@ -1,10 +1,11 @@
 import test_tabs { BrowserTab, css, open_tab, wait }
 import ../helpers {
-  berths, blue, cash, color_at, demand, figures, all_news, open_bare_voyage, open_game, white,
+  all_news, berths, blue, cash, color_at, demand, figures, in_berth, open_bare_voyage, open_game,
+  store, white,
 }
 import ../pictures/geography { along_lane }
 import ../rules/game { Game }
-import ../rules/setups { planned_in_1815 }
+import ../rules/setups { after, planned_in_1815, waiting_at_havana }
 
 with test_tabs
 
@@ -129,4 +130,32 @@ test "a ship that would take the last crew's wages can't be bought, though crews
   tab.click("Cut 320 tons $400")
   tab.click("Next month")
   expect figures(tab) == ["February 1806", "$0", "320 tons"]
+}
+
+fn sail(tab: BrowserTab, ship: Str) { tab.click(in_berth(ship, "button.icy")) }
+
+test "a ship that has brought her cargo home can sail with it, though the icehouse is empty" {
+  set_time_limit(120s)
+  tab = open_game(waiting_at_havana())
+  expect berths(tab)[1] == "At Havana, waiting for room to land 51.1 tons."
+  tab.click("Sail home")
+  tab.type("Crews", "21")
+  for button in ["Cut 405 tons $525", "Next month", "350-ton clipper $3,500"] { tab.click(button) }
+  for ship in ["Snowdrop", "Favorite"] { sail(tab, ship) }
+  expect store(tab)[0] == "0 tons of 405" and cash(tab) == "$3,983"
+  tab.click("Sail $66")
+  expect berths(tab)[1] == "1 month from Havana, with 46.4 tons aboard." and cash(tab) == "$3,917"
+}
+
+test "of two ships on Repeat with ice for only one, the second stays home with no news" {
+  tab = open_game(after(Game(1), [:cut(5), :buy_ship(:sloop)]))
+  for ship in ["Favorite", "Trident"] { tab.click(in_berth(ship, "[role=switch]")) }
+  tab.click("Next month")
+  expect cash(tab) == "$205"
+    and berths(tab) == [
+      "Sailing home, 1 month from Boston.",
+      "In Boston, waiting for a whole cargo. She could take 40 tons now.",
+    ]
+  expect all_news(tab).any(text => text.contains("Favorite"))
+  expect not all_news(tab).any(text => text.contains("Trident"))
 }

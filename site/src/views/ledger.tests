@@ -1,7 +1,7 @@
 import json
 import test_tabs { BrowserTab, TestColor, css, open_tab }
 import ../helpers {
-  amber, blue, color_at, all_news, open_bare_voyage, open_game, open_saved, totals, white,
+  all_news, amber, blue, color_at, open_bare_voyage, open_game, open_saved, totals, white,
 }
 import ../rules/game { Game }
 import ../rules/merchant { played }

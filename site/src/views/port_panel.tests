@@ -1,7 +1,8 @@
 import test_tabs { BrowserTab, css, open_tab }
-import ../helpers { cash, demand, open_game, outlook, store, summer_loss }
+import ../helpers { cash, demand, figures, open_game, outlook, shown_town, store, summer_loss }
 import ../rules/game { Game }
 import ../rules/merchant { played }
+import ../rules/setups { after }
 
 with test_tabs
 
@@ -75,4 +76,21 @@ test "Rio's fair price is half as much again in a mild year" {
   tab = open_game(game)
   tab.click("Rio")
   expect tab.is_visible(button)
+}
+
+test "a stall that has ice and will sell none says why" {
+  tab = open_game(after(Game(1), [:cut(3), :sail(0)], months: 1))
+  for button in ["Havana", "Fair $9/ton"] { tab.click(button) }
+  expect outlook(tab) == "Nobody here has a use for ice. Try samples."
+  tab.click("Closed")
+  expect outlook(tab) == "You're keeping your ice, and selling none."
+}
+
+test "the port stays on show all year, and January brings back Boston and its pond" {
+  tab = open_game(Game(1))
+  tab.click("Rio")
+  for _ in 0..11 { tab.click("Next month") }
+  expect figures(tab)[0] == "December 1806" and shown_town(tab) == "Rio"
+  tab.click("Next month")
+  expect shown_town(tab) == "Boston" and tab.is_visible("The pond")
 }

@@ -1,5 +1,5 @@
 import test_tabs { BrowserTab, css }
-import ../helpers { cash, color_at, figures, open_game, white }
+import ../helpers { cash, color_at, figures, in_berth, open_game, white }
 import ../rules/game { Game }
 import ../rules/merchant { played }
 import ../rules/setups { with_cash }
@@ -11,10 +11,6 @@ const clipper = "Trade for a clipper $3,300"
 const clipper_for_brig = "Trade for a clipper $2,900"
 
 fn july_1811() -> BrowserTab { open_game(played(66)) }
-
-fn in_berth(ship: Str, selector: Str, text: Str? = none) -> Text {
-  css(".berth[aria-label=\"{ship}\"] {selector}", text: text)
-}
 
 fn offers(tab: BrowserTab, ship: Str) -> List<Text> { tab.texts(in_berth(ship, ".offers button")) }
 
