@@ -6,6 +6,7 @@ import ./port { Port }
 import ./ship { Destination, Plan }
 import ./stack { block_pounds }
 import ./town { Town, summer_is_always_warm }
+import ./warnings { Warning, warning_in }
 
 pub type Advice =
   | send_ship(ship: Int, to: Destination)
@@ -30,7 +31,7 @@ const last_february = last_month - 11
 pub fn advice_for(game: Game) -> Advice {
   // He never says that all's in hand while one of the month's warnings still holds.
   claim if result == :let_time_pass {
-    every item in game.news { not game.still_warns(item) }
+    every item in game.news { not still_warns(game, item) }
   }
 
   // He raises no alarm without such a warning.
@@ -66,28 +67,30 @@ pub fn advice_for(game: Game) -> Advice {
   // After February 1815 there's no more ice to cut, so he doesn't speak of new ships or of winter.
   claim if result is :cut_ice | :hold_reserves | :expand | :wait_for_winter { game.month() <= 109 }
 
-  // The news has its warnings in the order of the tabs.
-  warnings = game.news.filter(item => game.still_warns(item))
-  for warning in warnings {
+  unanswered = warnings.unanswered(game)
+  for warning in unanswered {
     if remedy(game, warning) is some(advice) { return advice }
   }
 
   advice = usual_advice(game)
-  if advice != :let_time_pass { return advice }
-  match warnings.first() {
-    none => :let_time_pass
-    some(:habit_at_risk(town) | :stall_closed(town)) => :in_danger(town)
-    some(_) => :in_danger(:boston)  // The only other warning is that Boston needs ice.
+  if advice == :let_time_pass and unanswered.first() is some(warning) {
+    return :in_danger(warning.town())
   }
+
+  advice
 }
 
-spec fn is_warned(game: Game, warning: News) -> Bool {
-  game.news.has(warning) and game.still_warns(warning)
+spec fn still_warns(game: Game, item: News) -> Bool {
+  warning_in(item) is some(warning) and warning.still_holds(game)
+}
+
+spec fn is_warned(game: Game, item: News) -> Bool {
+  game.news.has(item) and still_warns(game, item)
 }
 
 // What the player can do about a warning that still holds, if anything.
-fn remedy(game: Game, warning: News) -> Advice? {
-  proved require game.still_warns(warning)
+fn remedy(game: Game, warning: Warning) -> Advice? {
+  proved require warning.still_holds(game)
 
   match warning {
     :habit_at_risk(town) => {
@@ -99,8 +102,8 @@ fn remedy(game: Game, warning: News) -> Advice? {
     }
     :stall_closed(town) if can_open(game.company.port(town)) => :open_stall(town)
     :boston_needs_ice if game.refusal(:cut(1)) is none => :cut_for_boston
-    :boston_needs_ice if not without_repeats(game).still_warns(warning) => :keep_for_boston
-    else => none
+    :boston_needs_ice if not warning.still_holds(without_repeats(game)) => :keep_for_boston
+    :stall_closed(_) | :boston_needs_ice => none
   }
 }
 
@@ -129,7 +132,7 @@ fn can_send(game: Game, ship: Int, to: Destination) -> Bool {
   if game.trial_voyage(laden).landed == 0 { return false }
 
   // A ship that Repeat is sending to save another town is already sent.
-  game.news.all(item => game.still_warns(item) or not trial.still_warns(item))
+  warnings.this_months(game).all(it => it.still_holds(game) or not it.still_holds(trial))
 }
 
 fn can_open(port: Port) -> Bool {

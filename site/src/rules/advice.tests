@@ -193,7 +193,8 @@ test "the clerk doesn't price an agent's stall, and goes on to a warning that ca
     :set_agent(:boston, true),
     plan(0, :charleston, repeats: true),
   ])
-  expect game.still_warns(:stall_closed(:boston)) and advice_for(game) == :send_ship(1, :havana)
+  expect Warning.stall_closed(:boston).still_holds(game)
+  expect advice_for(game) == :send_ship(1, :havana)
 }
 
 test "the clerk names no ship for a habit if there's too little ice to last the voyage" {

@@ -29,6 +29,11 @@ pub data Date { month: Month, winter: Winter }
 
 pub fn Date.is_cutting_season(self) -> Bool { @month % 12 <= 1 }
 
+// The winter of the year that holds that month, which is this year or the next.
+pub fn Date.winter_in(self, month: Int, next_winter: Winter) -> Winter {
+  if month / 12 == @month / 12 { @winter } else { next_winter }
+}
+
 pub fn month_name(month: Int) -> Text { month_names[month % 12] }
 
 pub fn month_and_year(month: Int) -> Text { "{month_name(month)} {first_year + month / 12}" }

@@ -213,19 +213,6 @@ spec fn is_as_forecast(forecast: Outcome, before: Port, after: Port, ships: [Shi
     and (after.stack.weight() == left or any ship in ships { ship.is_due_at(before.town) })
 }
 
-// Whether a piece of this month's news warns of a habit, which the orders so far haven't saved.
-pub fn Game.still_warns(self, item: News) -> Bool {
-  match item {
-    // A ship that Repeat will send this month is as good as sent.
-    :habit_at_risk(town) => news.is_last_chance(@after_loading(), town, @date(), @expected_winter())
-
-    // Only a sale answers this, and shipping the stall's ice away doesn't.
-    :stall_closed(town) => @forecast(town).sold == 0
-    :boston_needs_ice => news.must_cut_for_boston(@company, @date())
-    else => false
-  }
-}
-
 // The fair price at the height of the town's coming summer.
 pub fn Game.best_price(self, town: Town) -> Int {
   is_past = @month() % 12 > town.hottest_month()
@@ -245,7 +232,7 @@ pub fn Game.after_agents(self) -> Company {
 }
 
 // The company once its ships on Repeat have sailed.
-fn Game.after_loading(self) -> Company {
+pub fn Game.after_loading(self) -> Company {
   claim every i, before in @company.ports { has_same_custom(before, result.ports[i]) }
 
   var trial = copy @company
@@ -267,7 +254,7 @@ pub fn Game.expects_mild_winter(self) -> Bool {
 }
 
 // A forecast that looks past December knows only what the almanac has told.
-fn Game.expected_winter(self) -> Winter {
+pub fn Game.expected_winter(self) -> Winter {
   if @expects_mild_winter() { :mild } else { :fair }
 }
 

@@ -13,6 +13,7 @@ import ./room { Footprint }
 import ./setups { with_cash }
 import ./ship { Plan, Rig }
 import ./town { Town }
+import ./warnings { warning_in }
 
 fn any_order(edit rng: random.Rng, game: Game) -> Order {
   town = Town.all[rng.below(Town.all.size)]
@@ -245,7 +246,7 @@ test "after the month's orders, a warning holds just if going on would do what i
         else => false
       }
 
-      expect game.still_warns(item) == comes_true
+      expect (warning_in(item)?.still_holds(game) else false) == comes_true
       if comes_true { expect advice_for(game) != :let_time_pass }
     }
   })

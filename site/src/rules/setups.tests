@@ -1,6 +1,7 @@
 // The ways that any test sets up a game, and the games that several files of tests start from.
 import json
 import ./game { Game }
+import ./news { News }
 import ./orders { Order }
 import ./ship { Destination, Plan }
 
@@ -31,6 +32,10 @@ pub fn with_demand_in_boston(game: Game, pounds: Int) -> Game {
   boston = json.encode(game.company.port(:boston))
   demand = game.company.port(:boston).market.demand
   edited(game, [(boston, boston.replace("\"demand\":{demand}", "\"demand\":{pounds}"))])
+}
+
+pub fn with_news(game: Game, items: List<News>) -> Game {
+  edited(game, [("\"news\":{json.encode(game.news)}", "\"news\":{json.encode(items)}")])
 }
 
 // The same game, after all but that many pounds of Boston's ice have melted.

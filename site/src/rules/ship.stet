@@ -201,8 +201,7 @@ pub fn Ship.trial_voyage(self, take store: Stack, date: Date, next_winter: Winte
   var trial = copy self
   trial.load_and_sail(edit store)
   for month in date.month..date.month + @plan.to.months_away {
-    winter = if month / 12 == date.month / 12 { date.winter } else { next_winter }
-    _ = trial.pass_month(Date { month: month % 12, winter })
+    _ = trial.pass_month(Date { month: month % 12, winter: date.winter_in(month, next_winter) })
   }
 
   trial.landings.last() else panic("a voyage ends with a landing")

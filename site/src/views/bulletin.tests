@@ -1,13 +1,11 @@
-import json
 import test_tabs { BrowserTab, css, open_tab, wait }
 import ../helpers {
-  all_news, cash, clerk, demand, figures, in_berth, marked_price, open_game, open_saved,
-  urgent_news,
+  all_news, cash, clerk, demand, figures, in_berth, marked_price, open_game, urgent_news,
 }
 import ../rules/game { Game }
 import ../rules/news { News }
 import ../rules/room { Footprint }
-import ../rules/setups { after, with_demand_in_boston }
+import ../rules/setups { after, with_demand_in_boston, with_news }
 import ../rules/ship { Plan }
 import ../rules/town { Town }
 
@@ -139,9 +137,7 @@ test "a month that's full of news has none of it cut off on a phone" {
     news += [:habit_at_risk(town), :stall_closed(town), :first_customers(town), :ran_out(town)]
   }
 
-  var game = Game(1)
-  game.pass_month()
-  tab = open_saved(json.encode(game).replace(json.encode(game.news), json.encode(news)))
+  tab = open_game(with_news(after(Game(1), [], months: 1), news))
   expect all_news(tab) == [
     "Favorite is home, and awaits orders.",
     "Charleston and Havana will lose the habit unless ice reaches them this summer. Ships must be on their way this month.",
