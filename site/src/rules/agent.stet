@@ -1,6 +1,6 @@
 // An agent's month in the town that he minds.
 import ./calendar { Date, last_month }
-import ./company { has_same_custom }
+import ./company { has_same_demand_and_sales }
 import ./market { Pricing }
 import ./orders { agents_wage, crew_wages }
 import ./port { Dollars, Port }
@@ -60,7 +60,7 @@ pub spec fn is_only_minded(before: Port, after: Port) -> Bool {
     and after.stack.room == before.stack.room
     and after.stack.weight() == before.stack.weight()
     and after.sawdust.layers >= before.sawdust.layers
-    and has_same_custom(before, after)
+    and has_same_demand_and_sales(before, after)
 }
 
 // What an agent who has just had his turn should have been paid.

@@ -9,6 +9,8 @@ import ./port { Dollars, Port }
 import ./ship { Rig, Ship }
 import ./town { Town }
 
+part company_specs
+
 const starting_cash = 800
 
 pub type Company {
@@ -54,7 +56,7 @@ pub fn Company.carry_out(edit self, order: Order, date: Date) {
   claim fails == (order.refusal(old self, date) is not none)
   claim if fails { identical(self, old self) } else { @cash == old @cash - order.cost(old self) }
   claim @cash <= old @cash
-  claim if succeeds { is_delivered(order, old self, self) }
+  claim if succeeds { has_what_was_ordered(order, old self, self) }
   claim if succeeds and order is :sail(_) { has_paid_just_the_fares(old self, self) }
   claim if succeeds and order is :trade_ship(berth, rig) { is_traded(berth, rig, old self, self) }
 
@@ -63,7 +65,7 @@ pub fn Company.carry_out(edit self, order: Order, date: Date) {
   claim @melted == old @melted
 
   // No order sells ice, raises demand or saves a town's summer.
-  claim every i, before in old @ports { has_same_custom(before, @ports[i]) }
+  claim every i, before in old @ports { has_same_demand_and_sales(before, @ports[i]) }
 
   // No order reaches a cargo that has sailed, or gets ice to a far town without a voyage.
   claim every i, before in old @ships { is_untouched_if_away(before, @ships[i]) }
@@ -87,64 +89,6 @@ pub fn Company.carry_out(edit self, order: Order, date: Date) {
   }
 }
 
-// You get the ship, building, sawdust, price or agent that you ordered, and no other order changes
-// them.
-pub spec fn is_delivered(order: Order, before: Company, after: Company) -> Bool {
-  rigs = before.ships.map(ship => ship.rig)
-  after.ships.map(ship => ship.rig) == match order {
-    :buy_ship(rig) => rigs + [rig]
-    :trade_ship(berth, rig) => rigs[..berth] + [rig] + rigs[berth + 1..]
-    else => rigs
-  } and every i, port in before.ports { is_fitted_as_ordered(order, port, after.ports[i]) }
-}
-
-// The price is paid, and the ship in that berth is replaced. Nothing else has changed.
-pub spec fn is_traded(berth: Int, rig: Rig, before: Company, after: Company) -> Bool {
-  after == Company { ..before, ships: after.ships, cash: after.cash }
-    and trade_price(before.ships[berth].rig, rig) == before.cash - after.cash
-    and after.ships.size == before.ships.size
-    and after.ships[berth].is_successor_of(before.ships[berth], rig)
-    and every i, ship in before.ships { i == berth or after.ships[i] == ship }
-}
-
-spec fn is_fitted_as_ordered(order: Order, before: Port, after: Port) -> Bool {
-  town = before.town
-  Int(after.building) == Int(before.building) + (if order == :build(town) { 1 } else { 0 })
-    and after.sawdust.layers
-      == before.sawdust.layers + (if order == :add_sawdust(town) { 1 } else { 0 })
-    and after.market.pricing == match order {
-      :set_pricing(named, pricing) if named == town => pricing
-      else => before.market.pricing
-    }
-    and after.has_agent == match order {
-      :set_agent(named, is_hired) if named == town => is_hired
-      else => before.has_agent
-    }
-}
-
-// The cash has fallen by just what's due for the ships that have sailed meanwhile.
-pub spec fn has_paid_just_the_fares(before: Company, after: Company) -> Bool {
-  before.cash - after.cash
-    == after.ships.sum(ship => ship.fare_due()) - before.ships.sum(ship => ship.fare_due())
-}
-
-// Nothing about the market has changed but the price that's asked.
-pub spec fn has_same_custom(before: Port, after: Port) -> Bool {
-  after.market.demand == before.market.demand
-    and after.market.bought == before.market.bought
-    and after.market.had_ice_this_summer == before.market.had_ice_this_summer
-}
-
-// A ship that had sailed is still away, with the same cargo, sawdust and destination.
-pub spec fn is_untouched_if_away(before: Ship, after: Ship) -> Bool {
-  before.leg == :docked
-    or (after.leg != :docked and after.hold == before.hold and after.voyage == before.voyage)
-}
-
-pub spec fn has_same_ice_if_abroad(before: Port, after: Port) -> Bool {
-  before.town == :boston or after.stack.weight() == before.stack.weight()
-}
-
 fn Company.cut_ice(edit self, crews: Int, date: Date) {
   pounds = harvest(self, date, crews)
   edit boston = @ports[Int(Town.boston)]
@@ -156,7 +100,7 @@ fn Company.cut_ice(edit self, crews: Int, date: Date) {
 // Standing orders are followed as the month ends, so that there's time to cut ice or change them.
 // Such a ship waits for its whole cargo, and stays home if that would be too late to sell.
 pub fn Company.repeat_voyages(edit self, date: Date) -> List<News> {
-  claim every i, before in old @ports { has_same_custom(before, @ports[i]) }
+  claim every i, before in old @ports { has_same_demand_and_sales(before, @ports[i]) }
   claim every i, before in old @ports { has_same_ice_if_abroad(before, @ports[i]) }
   claim every i, before in old @ships { is_untouched_if_away(before, @ships[i]) }
   claim every i, before in old @ships {
@@ -195,19 +139,6 @@ pub fn Company.let_agents_work(edit self, date: Date) {
   }
 }
 
-// Agents have minded their own towns, and taken just their wages and the price of their sawdust,
-// but none of the last $25. They've changed nothing else.
-pub spec fn is_agents_work(before: Company, after: Company) -> Bool {
-  after == Company { ..before, ports: after.ports, cash: after.cash }
-    and ice_held(after.ports, after.ships) == ice_held(before.ports, before.ships)
-    and after.cash >= min(before.cash, 25)
-    and before.cash - after.cash
-      == after.ports.sum(wage_due)
-        + after.ports.sum(sawdust_worth)
-        - before.ports.sum(sawdust_worth)
-    and every i, port in before.ports { is_only_minded(port, after.ports[i]) }
-}
-
 pub fn Company.pass_month(edit self, date: Date) {
   claim @cut == old @cut and @ships.size == old @ships.size
   claim @cash - old @cash == @takings - old @takings
@@ -227,8 +158,8 @@ pub fn Company.pass_month(edit self, date: Date) {
   // However the ships move it about, time never adds to the company's ice.
   claim ice_held(@ports, @ships) <= ice_held(old @ports, old @ships)
 
-  // A town's demand rises only in a month when that town has bought ice.
-  claim every i, before in old @ports { is_earned(before, @ports[i]) }
+  // Only sales raise a demand, and only a summer without them breaks a habit.
+  claim every i, before in old @ports { has_bought_if_demand_rose(before, @ports[i]) }
   claim every i, before in old @ports {
     @ports[i].market.follows_the_summer_rule(before.market, before.town, date.month)
   }
@@ -270,25 +201,6 @@ pub fn Company.pass_month(edit self, date: Date) {
     @melted += melted
     @unload(i)
   }
-}
-
-// A port is as it was, unless one of those ships was due there and has added to its store.
-pub spec fn is_port_after_landings(before: Port, after: Port, ships: [Ship]) -> Bool {
-  has_only_gained_ice(before, after)
-    and (after == before or any ship in ships { ship.is_due_at(before.town) })
-}
-
-spec fn has_only_gained_ice(before: Port, after: Port) -> Bool {
-  after == Port { ..before, stack: after.stack } and after.stack.weight() >= before.stack.weight()
-}
-
-// A ship is as it was, unless it's in harbor, and it has taken no ice aboard.
-pub spec fn is_ship_after_landings(before: Ship, after: Ship) -> Bool {
-  after.hold.weight() <= before.hold.weight() and (after == before or before.harbor() is not none)
-}
-
-pub spec fn is_earned(before: Port, after: Port) -> Bool {
-  after.market.demand <= before.market.demand or after.market.bought > before.market.bought
 }
 
 // A ship in harbor lands all that fits, and turns for home once it's empty.

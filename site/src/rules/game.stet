@@ -2,9 +2,9 @@
 import json { Json }
 import ./calendar { Date, Month, Winter, draw_winters, last_month, years }
 import ./company {
-  Company, has_paid_just_the_fares, has_same_custom, has_same_ice_if_abroad, ice_held, is_delivered,
-  is_agents_work, is_earned, is_port_after_landings, is_ship_after_landings, is_traded,
-  is_untouched_if_away,
+  Company, has_paid_just_the_fares, has_same_demand_and_sales, has_same_ice_if_abroad, ice_held,
+  has_what_was_ordered, is_agents_work, has_bought_if_demand_rose, is_port_after_landings,
+  is_ship_after_landings, is_traded, is_untouched_if_away,
 }
 import ./news { News }
 import ./orders { Order, crew_wages }
@@ -95,7 +95,7 @@ pub fn Game.carry_out(edit self, order: Order) {
   }
 
   claim @company.cash <= old @company.cash
-  claim if succeeds { is_delivered(order, old @company, @company) }
+  claim if succeeds { has_what_was_ordered(order, old @company, @company) }
   claim if succeeds and order is :sail(_) { has_paid_just_the_fares(old @company, @company) }
   claim if succeeds and order is :trade_ship(berth, rig) {
     is_traded(berth, rig, old @company, @company)
@@ -109,7 +109,10 @@ pub fn Game.carry_out(edit self, order: Order) {
   claim @ice() - (old self).ice() == @company.cut - old @company.cut
 
   // No order reaches a town's habit, the ice that has left Boston, the calendar or the weather.
-  claim every i, before in old @company.ports { has_same_custom(before, @company.ports[i]) }
+  claim every i, before in old @company.ports {
+    has_same_demand_and_sales(before, @company.ports[i])
+  }
+
   claim every i, before in old @company.ports { has_same_ice_if_abroad(before, @company.ports[i]) }
   claim every i, before in old @company.ships { is_untouched_if_away(before, @company.ships[i]) }
   claim @books == old @books and @winters == old @winters
@@ -129,7 +132,9 @@ pub fn Game.pass_month(edit self) {
   claim @company.cut == old @company.cut and @ice() <= (old self).ice()
 
   // A town's demand rises only in a month when that town has bought ice.
-  claim every i, before in old @company.ports { is_earned(before, @company.ports[i]) }
+  claim every i, before in old @company.ports {
+    has_bought_if_demand_rose(before, @company.ports[i])
+  }
 
   // Ships on Repeat load, and then agents work.
   spec today = (old self).date()
@@ -233,7 +238,7 @@ pub fn Game.after_agents(self) -> Company {
 
 // The company once its ships on Repeat have sailed.
 pub fn Game.after_loading(self) -> Company {
-  claim every i, before in @company.ports { has_same_custom(before, result.ports[i]) }
+  claim every i, before in @company.ports { has_same_demand_and_sales(before, result.ports[i]) }
 
   var trial = copy @company
   _ = trial.repeat_voyages(@date())
