@@ -2,8 +2,8 @@
 import json { Json }
 import ./calendar { Date, Month, Winter, draw_winters, last_month, years }
 import ./company {
-  Company, has_paid_just_the_fares, has_same_demand_and_sales, has_same_ice_if_abroad, ice_held,
-  has_what_was_ordered, is_agents_work, has_bought_if_demand_rose, is_port_after_landings,
+  Company, has_bought_if_demand_rose, has_paid_just_the_fares, has_same_demand_and_sales,
+  has_same_ice_if_abroad, has_what_was_ordered, ice_held, is_agents_work, is_port_after_landings,
   is_ship_after_landings, is_traded, is_untouched_if_away,
 }
 import ./news { News }
@@ -11,6 +11,8 @@ import ./orders { Order, crew_wages }
 import ./port { Outcome, Port }
 import ./ship { Landing, Ship }
 import ./town { Town }
+
+part game_specs
 
 // The books at the close of a month. All but `remaining` and `demands` are totals since the start.
 pub data Entry {
@@ -121,69 +123,30 @@ pub fn Game.carry_out(edit self, order: Order) {
   @company.carry_out(order, @date())
 }
 
+// Ships on Repeat load, agents work, towns buy, the rest melts, and then ships arrive and unload.
 pub fn Game.pass_month(edit self) {
+  spec loaded = (old self).after_loading()
+  spec minded = (old self).after_agents()
   claim if (old self).is_over() {
     identical(self, old self)
   } else {
-    @month() == (old self).month() + 1 and @winters == old @winters
+    @month() == (old self).month() + 1
+      and @winters == old @winters
+      and is_agents_work(loaded, minded)
+      and has_each_port_passed_a_month(old self, @company)
+      and has_each_ship_passed_a_month(old self, @company)
+      and has_each_town_followed_the_summer_rule(old self, @company)
+      and has_each_forecast_come_true(old self, @company)
+      and has_cash_changed_as_due(old self, @company)
   }
 
   // A month adds no ice, even when ships on Repeat sail in it.
   claim @company.cut == old @company.cut and @ice() <= (old self).ice()
-
-  // A town's demand rises only in a month when that town has bought ice.
   claim every i, before in old @company.ports {
     has_bought_if_demand_rose(before, @company.ports[i])
   }
 
-  // Ships on Repeat load, and then agents work.
-  spec today = (old self).date()
-  spec loaded = (old self).after_loading()
-  spec minded = (old self).after_agents()
-  claim if not (old self).is_over() { is_agents_work(loaded, minded) }
-
-  // After that, each port and ship passes one month in this year's weather.
-  claim if not (old self).is_over() {
-    every i, port in minded.ports {
-      if port.after_month(today) returns later {
-        is_port_after_landings(later, @company.ports[i], loaded.ships)
-      }
-    }
-  }
-
-  claim if not (old self).is_over() {
-    every i, ship in loaded.ships {
-      is_ship_after_landings(ship.after_month(today), @company.ships[i])
-    }
-  }
-
-  claim if not (old self).is_over() {
-    every i, before in old @company.ports {
-      @company.ports[i].market.follows_the_summer_rule(before.market, before.town, today.month)
-    }
-  }
-
-  // Each town buys what its forecast said, and its store loses just that and the forecast melt.
-  claim if not (old self).is_over() {
-    every i, port in minded.ports {
-      if (old self).forecast(port.town) returns shown {
-        is_as_forecast(shown, port, @company.ports[i], loaded.ships)
-      }
-    }
-  }
-
-  // A ship whose cargo would be too late to sell stays home, and keeps her plan.
-  claim every i, before in old @company.ships {
-    if before.leg == :docked and before.plan.is_too_late(today) {
-      @company.ships[i].leg == :docked and @company.ships[i].plan == before.plan
-    }
-  }
-
-  // The month's takings come in, and nothing goes out but Repeat's fares and what the agents took.
-  claim if not (old self).is_over() {
-    has_paid_just_the_fares(old @company, loaded)
-      and @company.cash - minded.cash == @company.takings - old @company.takings
-  }
+  claim have_late_ships_stayed_home(old self, @company)
 
   if @is_over() { return }
   before = copy @company
@@ -208,14 +171,6 @@ pub fn Game.forecast(self, town: Town) -> Outcome {
   claim later.stack.weight() == port.stack.weight() - result.sold - result.melted
 
   @after_agents().port(town).forecast(@date())
-}
-
-// The store may hold more than was forecast, but only if one of those ships was due there.
-spec fn is_as_forecast(forecast: Outcome, before: Port, after: Port, ships: [Ship]) -> Bool {
-  left = before.stack.weight() - forecast.sold - forecast.melted
-  after.market.bought == before.market.bought + forecast.sold
-    and after.stack.weight() >= left
-    and (after.stack.weight() == left or any ship in ships { ship.is_due_at(before.town) })
 }
 
 // The fair price at the height of the town's coming summer.
