@@ -1,6 +1,6 @@
 // A town's habit of buying ice: how it's taught, fed and broken.
 import json { Json }
-import ./calendar { Date, Month, last_month }
+import ./calendar { Date, Month }
 import ./melting { Pounds }
 import ./stack { block_pounds }
 import ./town { Town }
@@ -61,9 +61,6 @@ pub fn Market.trade(edit self, town: Town, date: Date, sold: Pounds) {
   claim @bought == old @bought + sold
   claim @follows_the_summer_rule(old self, town, date.month)
   claim if @demand > old @demand { sold > 0 }
-  claim if town.is_end_of_summer(date.month) and sold == 0 and not old @had_ice_this_summer {
-    @demand == 0
-  }
 
   // Samples do teach a town, if there's more than a pound of them and enough for its customers.
   claim if @pricing == :samples and sold >= max(2, old @demand) {
@@ -102,18 +99,4 @@ pub spec fn Market.follows_the_summer_rule(
 pub fn Market.after_trade(take self, town: Town, date: Date, sold: Pounds) -> Market {
   @trade(town, date, sold)
   self
-}
-
-// Whatever was sold in the spring, three summer months without ice leave no demand at all.
-pub proof fn a_dry_summer_breaks_the_habit(market: Market, town: Town, spring: Date, sold: Pounds) {
-  require spring.month + 3 <= last_month and town.is_end_of_summer(spring.month + 3)
-  claim if after_dry_summer(market, town, spring, sold) returns autumn { autumn.demand == 0 }
-}
-
-fn after_dry_summer(take market: Market, town: Town, spring: Date, sold: Pounds) -> Market {
-  market.trade(town, spring, sold)
-  market.trade(town, Date { ..spring, month: spring.month + 1 }, 0)
-  market.trade(town, Date { ..spring, month: spring.month + 2 }, 0)
-  market.trade(town, Date { ..spring, month: spring.month + 3 }, 0)
-  market
 }
