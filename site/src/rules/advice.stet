@@ -1,5 +1,5 @@
 // The clerk's one piece of advice, which teaches the game as it's played.
-import ./calendar { Date, last_month }
+import ./calendar { Date, final_month }
 import ./game { Game }
 import ./news { News }
 import ./port { Port }
@@ -26,7 +26,7 @@ pub type Advice =
   | wait_for_winter
   | let_time_pass
 
-const last_february = last_month - 11
+const final_february = final_month - 10
 
 pub fn advice_for(game: Game) -> Advice {
   // He never says that all's in hand while one of the month's warnings still holds.
@@ -148,7 +148,7 @@ fn without_repeats(take game: Game) -> Game {
 }
 
 fn usual_advice(game: Game) -> Advice {
-  if game.month() + 1 >= last_month { return :let_time_pass }
+  if game.month() >= final_month { return :let_time_pass }
   store = game.company.port(:boston).stack
   is_low = game.company.crews_out == 0 and store.pounds() * 3 < store.space()
   if is_low and game.refusal(:cut(1)) is none { return :cut_ice }
@@ -162,7 +162,7 @@ fn usual_advice(game: Game) -> Advice {
     if game.refusal(:sail(i)) is none { return :sail(i) }
   }
 
-  if game.month() > last_february { return :let_time_pass }
+  if game.month() > final_february { return :let_time_pass }
   if game.refusal(:buy_ship(:brig)) is none and game.company.ships.size < 3 { return :expand }
   if game.company.remaining() == 0 { :wait_for_winter } else { :let_time_pass }
 }

@@ -1,5 +1,5 @@
 // An agent's month in the town that he minds.
-import ./calendar { Date, last_month }
+import ./calendar { Date, final_month }
 import ./company { has_same_demand_and_sales }
 import ./market { Pricing }
 import ./orders { agents_wage, crew_wages }
@@ -83,7 +83,7 @@ fn pack(edit port: Port, cash: Dollars, date: Date) -> Dollars {
     port.sawdust == :buried or cash - result - port.cost_of_sawdust() < 25
   }
 
-  if port.stack.pounds() < least_worth_packing or date.month + 1 >= last_month { return 0 }
+  if port.stack.pounds() < least_worth_packing or date.month >= final_month { return 0 }
   var spent = 0
   while port.takes_sawdust() and cash - spent - port.cost_of_sawdust() >= crew_wages {
     spent += port.cost_of_sawdust()
@@ -108,7 +108,7 @@ fn usual_pricing(port: Port) -> Pricing {
   if demand * 2 > possible { :fair } else { :samples }
 }
 
-// Whether this month's trade, at the port's price, would cost a mild year's summer its last ice.
+// Whether this month's sales, at the port's price, would cost a mild year's summer its last ice.
 fn needs_a_reserve(port: Port, date: Date) -> Bool {
   if date.winter != :mild or port.market.demand == 0 { return false }
 

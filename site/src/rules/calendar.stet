@@ -4,14 +4,16 @@ import random
 
 pub const first_year = 1806
 pub const years = 10
-pub const last_month = years * 12
+pub const months_in_game = years * 12
+pub const final_month = months_in_game - 1
 
 const month_names: List<Text> = [
   "January", "February", "March", "April", "May", "June",
   "July", "August", "September", "October", "November", "December",
 ]
 
-pub type Month = Int where 0 <= it <= last_month
+// A game that has run its course stands at the month after the final one.
+pub type Month = Int where 0 <= it <= months_in_game
 
 // A winter sets how many crews the pond will bear in a month, and how many blocks each can cut.
 // After a mild one nobody has ice, so prices are high all year.

@@ -4,7 +4,7 @@ import ./agent { is_only_minded, sawdust_worth, wage_due }
 import ./calendar { Date }
 import ./melting { Pounds }
 import ./news { News }
-import ./orders { Order, harvest, max_ships, trade_price }
+import ./orders { Order, harvest, max_ships, trade_in_price }
 import ./port { Dollars, Port }
 import ./ship { Rig, Ship }
 import ./town { Town }
@@ -58,7 +58,9 @@ pub fn Company.carry_out(edit self, order: Order, date: Date) {
   claim @cash <= old @cash
   claim if succeeds { has_what_was_ordered(order, old self, self) }
   claim if succeeds and order is :sail(_) { has_paid_just_the_fares(old self, self) }
-  claim if succeeds and order is :trade_ship(berth, rig) { is_traded(berth, rig, old self, self) }
+  claim if succeeds and order is :trade_ship(berth, rig) {
+    is_traded_in(berth, rig, old self, self)
+  }
 
   // Ice comes only from the pond, in winter, and no order melts any.
   claim @cut == old @cut or (order is :cut(_) and date.is_cutting_season())
@@ -139,11 +141,12 @@ pub fn Company.let_agents_work(edit self, date: Date) {
   }
 }
 
-pub fn Company.pass_month(edit self, date: Date) {
+// The rest of a month, once ships on Repeat have loaded and agents have worked.
+pub fn Company.sell_melt_and_land(edit self, date: Date) {
   claim @cut == old @cut and @ships.size == old @ships.size
   claim @cash - old @cash == @takings - old @takings
 
-  // Each port trades and melts once, and each ship melts and moves once, before any ice is landed.
+  // Each port sells and melts once, and each ship melts and moves once, before any ice is landed.
   claim every i, port in old @ports {
     is_port_after_landings(port.after_month(date), @ports[i], old @ships)
   }
@@ -184,11 +187,14 @@ pub fn Company.pass_month(edit self, date: Date) {
     @cash += outcome.takings
   }
 
-  spec traded = @ports
+  spec before_landings = @ports
   for i in 0..@ships.size {
     invariant @ships.size == old @ships.size
-    invariant every j, port in traded { @ports[j].market == port.market }
-    invariant every j, port in traded { is_port_after_landings(port, @ports[j], old @ships) }
+    invariant every j, port in before_landings { @ports[j].market == port.market }
+    invariant every j, port in before_landings {
+      is_port_after_landings(port, @ports[j], old @ships)
+    }
+
     invariant every j in 0..i {
       is_ship_after_landings((old @ships)[j].after_month(date), @ships[j])
     }

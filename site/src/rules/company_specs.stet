@@ -28,9 +28,9 @@ spec fn is_fitted_as_ordered(order: Order, before: Port, after: Port) -> Bool {
 }
 
 // The price is paid, and the ship in that berth is replaced. Nothing else has changed.
-pub spec fn is_traded(berth: Int, rig: Rig, before: Company, after: Company) -> Bool {
+pub spec fn is_traded_in(berth: Int, rig: Rig, before: Company, after: Company) -> Bool {
   after == Company { ..before, ships: after.ships, cash: after.cash }
-    and trade_price(before.ships[berth].rig, rig) == before.cash - after.cash
+    and trade_in_price(before.ships[berth].rig, rig) == before.cash - after.cash
     and after.ships.size == before.ships.size
     and after.ships[berth].is_successor_of(before.ships[berth], rig)
     and every i, ship in before.ships { i == berth or after.ships[i] == ship }

@@ -1,10 +1,10 @@
 // Ten years of trade: a company, the winters that it will meet, and its books so far.
 import json { Json }
-import ./calendar { Date, Month, Winter, draw_winters, last_month, years }
+import ./calendar { Date, Month, Winter, draw_winters, months_in_game, years }
 import ./company {
   Company, has_bought_if_demand_rose, has_paid_just_the_fares, has_same_demand_and_sales,
   has_same_ice_if_abroad, has_what_was_ordered, ice_held, is_agents_work, is_port_after_landings,
-  is_ship_after_landings, is_traded, is_untouched_if_away,
+  is_ship_after_landings, is_traded_in, is_untouched_if_away,
 }
 import ./news { News }
 import ./orders { Order, crew_wages }
@@ -32,7 +32,7 @@ pub type Game {
   pub readonly books: List<Entry> = [],
   pub readonly news: List<News>,
 }
-  claim @winters.size == years and @books.size <= last_month
+  claim @winters.size == years and @books.size <= months_in_game
   claim every entry in @books { entry.demands.size == Town.all.size }
   claim every item in @news { item.fits_a_fleet_of(@company.ships.size) }
 
@@ -80,7 +80,7 @@ pub fn Game.is_over(self) -> Bool {
   // The claims about a month say nothing of a game that's over, so it mustn't be over too soon.
   claim result == (@books.size == 120 or (@company.cash < 25 and @ice() == 0))
 
-  @month() == last_month or @is_ruined()
+  @month() == months_in_game or @is_ruined()
 }
 
 pub fn Game.refusal(self, order: Order) -> orders.Refusal? {
@@ -100,7 +100,7 @@ pub fn Game.carry_out(edit self, order: Order) {
   claim if succeeds { has_what_was_ordered(order, old @company, @company) }
   claim if succeeds and order is :sail(_) { has_paid_just_the_fares(old @company, @company) }
   claim if succeeds and order is :trade_ship(berth, rig) {
-    is_traded(berth, rig, old @company, @company)
+    is_traded_in(berth, rig, old @company, @company)
   }
 
   // No order ends the game.
@@ -154,9 +154,9 @@ pub fn Game.pass_month(edit self) {
   prove @company == loaded
   @company.let_agents_work(@date())
   prove identical(@company, minded)
-  @company.pass_month(@date())
+  @company.sell_melt_and_land(@date())
   @books.push(@entry())
-  if @month() < last_month {
+  if @month() < months_in_game {
     @news = @weather_news() + delays + news.between(before, @company, @date(), @expected_winter())
   } else {
     @news = []

@@ -29,7 +29,7 @@ pub fn Lookahead.follow_standing_orders(edit self) {
 pub fn Lookahead.go_to(edit self, month: Month) {
   while @date.month < month {
     @follow_standing_orders()
-    @company.pass_month(@date)
+    @company.sell_melt_and_land(@date)
     @date = Date { month: @date.month + 1, winter: @date.winter_in(@date.month + 1, @next_winter) }
   }
 }

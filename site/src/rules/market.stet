@@ -16,7 +16,7 @@ pub table Pricing | label: Str | price_percent: Int | buying_percent: Int | teac
 
 pub Pricing is Json
 
-// The demand is in pounds a month. Only `trade` can change it, or what the town has bought.
+// The demand is in pounds a month. Only `record_sales` changes it, or what the town has bought.
 pub type Market {
   pub readonly demand: Pounds,
   pub readonly bought: Pounds = 0,
@@ -57,7 +57,7 @@ pub fn Market.wanted(self, town: Town, date: Date) -> Pounds {
 }
 
 // Lets a month pass in which that much ice reached the town's customers.
-pub fn Market.trade(edit self, town: Town, date: Date, sold: Pounds) {
+pub fn Market.record_sales(edit self, town: Town, date: Date, sold: Pounds) {
   claim @bought == old @bought + sold
   claim @follows_the_summer_rule(old self, town, date.month)
   claim if @demand > old @demand { sold > 0 }
@@ -95,8 +95,8 @@ pub spec fn Market.follows_the_summer_rule(
     }
 }
 
-// A claim can't call `trade`, which edits, so it calls this.
-pub fn Market.after_trade(take self, town: Town, date: Date, sold: Pounds) -> Market {
-  @trade(town, date, sold)
+// A claim can't call `record_sales`, which edits, so it calls this.
+pub fn Market.after_sales(take self, town: Town, date: Date, sold: Pounds) -> Market {
+  @record_sales(town, date, sold)
   self
 }

@@ -15,7 +15,7 @@ test "samples teach quickly, a fair price slowly, and a dear one loses customers
     (:closed, 9000),
   ] {
     var market = used_to(10_000, pricing)
-    market.trade(:havana, fair(3), market.wanted(:havana, fair(3)))
+    market.record_sales(:havana, fair(3), market.wanted(:havana, fair(3)))
     expect market.demand == demand
   }
 }
@@ -24,14 +24,14 @@ expect Pricing.all.map(pricing => pricing.price(:havana, fair(7))) == [5, 20, 32
 
 test "demand stops at the town's appetite" {
   var market = used_to(69_000, :samples)
-  market.trade(:havana, fair(3), 69_000)
+  market.record_sales(:havana, fair(3), 69_000)
   expect market.demand == 70_000
 }
 
 test "a cold month sells nothing, and costs no customers" {
   var market = used_to(10_000, :samples)
   expect market.wanted(:charleston, fair(0)) == 0
-  market.trade(:charleston, fair(0), 0)
+  market.record_sales(:charleston, fair(0), 0)
   expect market.demand == 10_000
 }
 
@@ -46,10 +46,10 @@ test "a town buys at exactly 60 degrees, and not at 58" {
 test "one delivery saves a summer, but not the next one" {
   var market = used_to(10_000, :dear)
   for month in 5..19 {
-    market.trade(:havana, fair(month), if month == 5 { 100 } else { 0 })
+    market.record_sales(:havana, fair(month), if month == 5 { 100 } else { 0 })
   }
 
   expect market.demand > 0
-  market.trade(:havana, fair(19), 0)
+  market.record_sales(:havana, fair(19), 0)
   expect market.demand == 0
 }

@@ -63,8 +63,8 @@ pub fn Order.cost(self, company: Company) -> Int {
   }
 }
 
-// The only trades that there are, and their prices.
-pub spec fn trade_price(from: Rig, to: Rig) -> Int? {
+// The only trade-ins that there are, and their prices.
+pub spec fn trade_in_price(from: Rig, to: Rig) -> Int? {
   match (from, to) {
     (:sloop, :brig) => 1000
     (:sloop, :clipper) => 3300
@@ -73,10 +73,10 @@ pub spec fn trade_price(from: Rig, to: Rig) -> Int? {
   }
 }
 
-// A trade needs only a ship in Boston and the money, however full the wharf is.
-spec fn is_trade_allowed(company: Company, berth: Int, rig: Rig) -> Bool {
+// A trade-in needs only a ship in Boston and the money, however full the wharf is.
+spec fn is_trade_in_allowed(company: Company, berth: Int, rig: Rig) -> Bool {
   ship = company.ships.get(berth) else return false
-  price = trade_price(ship.rig, rig) else return false
+  price = trade_in_price(ship.rig, rig) else return false
   must_keep = if ice_held(company.ports, company.ships) == 0 { 25 } else { 0 }
   ship.leg == :docked and company.cash - price >= must_keep
 }
@@ -97,7 +97,7 @@ pub fn Order.refusal(self, company: Company, date: Date) -> Refusal? {
   }
 
   claim if self is :trade_ship(berth, rig) {
-    (result is none) == is_trade_allowed(company, berth, rig)
+    (result is none) == is_trade_in_allowed(company, berth, rig)
   }
 
   if @is_left_to_agent(company) { return :left_to_agent }

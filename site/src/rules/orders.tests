@@ -18,7 +18,7 @@ test "a mild winter gives 30 tons a month, and March gives none" {
   company.carry_out(:cut(5), Date { month: 0, winter: :mild })
   expect company.cut == 60_000
   expect Order.cut(1).refusal(company, Date { month: 0, winter: :mild }) == :pond_is_cut
-  company.pass_month(Date { month: 0, winter: :mild })
+  company.sell_melt_and_land(Date { month: 0, winter: :mild })
   expect crews_available(company, Date { month: 1, winter: :mild }) == 5
   expect Order.cut(1).refusal(company, Date { month: 2, winter: :hard }) == :thawed
 }
@@ -43,18 +43,18 @@ test "a ship can't sail empty, or twice, and a quay holds no sawdust" {
 
 test "ice that has landed teaches nobody until it's sold" {
   var company = after(Game(1), [:cut(3), :sail(0), :set_pricing(:havana, :closed)]).company
-  company.pass_month(january)
-  company.pass_month(Date { ..january, month: 1 })
+  company.sell_melt_and_land(january)
+  company.sell_melt_and_land(Date { ..january, month: 1 })
   expect not company.port(:havana).stack.is_empty() and company.port(:havana).market.demand == 0
   expect company.ships[0].leg == :docked
 }
 
 test "a ship waits at a full quay, and can bring the rest home" {
   var company = after(Game(1), [:buy_ship(:sloop), :cut(6), :sail(0), :sail(1)]).company
-  company.pass_month(january)
+  company.sell_melt_and_land(january)
   expect company.ships[1].leg == :anchored and company.port(:havana).stack.pounds() == 120_000
   company.carry_out(:recall(1), january)
-  company.pass_month(january)
+  company.sell_melt_and_land(january)
   expect company.ships[1].hold.is_empty() and not company.port(:boston).stack.is_empty()
 }
 

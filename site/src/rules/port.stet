@@ -75,9 +75,9 @@ pub fn Port.pass_month(edit self, date: Date) -> Outcome {
   claim @market.bought == old @market.bought + result.sold and @town == old @town
   claim if @market.demand > old @market.demand { result.sold > 0 }
 
-  // The town buys all that it wants or all that's here, and its market trades once, on just that.
+  // The town buys all that it wants or all that's here, and its market records just that, once.
   claim result.sold == min(old @market.wanted(@town, date), old @stack.weight())
-  claim @market == (old @market).after_trade(@town, date, result.sold)
+  claim @market == (old @market).after_sales(@town, date, result.sold)
   claim @market.follows_the_summer_rule(old @market, @town, date.month)
 
   // What isn't sold melts in this town's air on this date, under this store's sawdust.
@@ -87,7 +87,7 @@ pub fn Port.pass_month(edit self, date: Date) -> Outcome {
 
   sold = @stack.take_out(@market.wanted(@town, date))
   takings = sold * @market.pricing.price(@town, date) / block_pounds
-  @market.trade(@town, date, sold)
+  @market.record_sales(@town, date, sold)
   melted = @stack.melt(@town.degrees(date), @sawdust)
 
   // Wet sawdust rots, at a layer a year.

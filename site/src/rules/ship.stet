@@ -1,6 +1,6 @@
 // Ships, and the voyages on which their cargoes shrink.
 import json { Json }
-import ./calendar { Date, Winter, last_month }
+import ./calendar { Date, Winter, months_in_game }
 import ./melting { Pounds, Sawdust }
 import ./room { Room }
 import ./stack { Stack, block_pounds }
@@ -30,7 +30,7 @@ pub fn Plan.is_too_late(self, date: Date) -> Bool {
   claim result
     == every month in date.month + @to.months_away..120 { @to.degrees(Date { ..date, month }) < 60 }
 
-  for month in date.month + @to.months_away..last_month {
+  for month in date.month + @to.months_away..months_in_game {
     if @to.is_warm(Date { ..date, month }) { return false }
   }
 

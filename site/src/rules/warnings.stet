@@ -1,5 +1,5 @@
 // The three warnings that a town may lose its habit: when each is raised, and how long it holds.
-import ./calendar { Date, Winter, last_month }
+import ./calendar { Date, Winter, final_month }
 import ./company { Company }
 import ./game { Game }
 import ./lookahead { Lookahead }
@@ -64,7 +64,7 @@ pub fn unanswered(game: Game) -> List<Warning> {
 fn is_habit_at_risk(company: Company, town: Town, date: Date, next_winter: Winter) -> Bool {
   (market, arrival) = (company.port(town).market, date.month + town.months_away)
   if town == :boston or market.demand == 0 or market.had_ice_this_summer { return false }
-  if arrival >= last_month or not town.is_end_of_summer(arrival) { return false }
+  if arrival > final_month or not town.is_end_of_summer(arrival) { return false }
 
   // Ice that's in store or on its way counts only if it lasts into the summer.
   if not has_summer_ice(Lookahead(company, date, next_winter, with_repeats: false), town) {
@@ -90,7 +90,7 @@ fn has_summer_ice(take ahead: Lookahead, town: Town) -> Bool {
 fn is_stall_closed(company: Company, town: Town, date: Date, next_winter: Winter) -> Bool {
   port = company.port(town)
   market = port.market
-  if not town.is_summer(date.month) or town.end_of_summer(date.month) >= last_month { return false }
+  if not town.is_summer(date.month) or town.end_of_summer(date.month) > final_month { return false }
   if market.demand == 0 or market.had_ice_this_summer { return false }
   if market.pricing != :closed or port.stack.is_empty() { return false }
   if not port.has_agent { return true }
