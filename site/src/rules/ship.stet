@@ -200,11 +200,14 @@ pub fn Ship.after_month(take self, date: Date) -> Ship {
 pub fn Ship.trial_voyage(self, take store: Stack, date: Date, next_winter: Winter) -> Landing {
   var trial = copy self
   trial.load_and_sail(edit store)
-  for month in date.month..date.month + @plan.to.months_away {
+  arrival = date.month + @plan.to.months_away
+  for month in date.month..arrival {
+    // The voyage may outlast the game's dates, and its weather needs only the month of the year.
     _ = trial.pass_month(Date { month: month % 12, winter: date.winter_in(month, next_winter) })
   }
 
-  trial.landings.last() else panic("a voyage ends with a landing")
+  landing = trial.landings.last() else panic("a voyage ends with a landing")
+  Landing { ..landing, month: arrival }
 }
 
 // Whether the ship will lie in that town's harbor as this month ends.

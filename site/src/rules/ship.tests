@@ -1,3 +1,5 @@
+import ./calendar { fair }
+
 fn store_of(pounds: Pounds) -> Stack {
   room = Room { length: 9, width: 9, height: 5 }
   var store = Stack(room)
@@ -72,4 +74,11 @@ test "ice that's still aboard counts toward the next cargo" {
 
 test "a small cargo is stacked snugly, and not spread over the hold" {
   expect sloop_bound_for(:havana, 8).hold.exposed_faces() == 4 + 4 * 4
+}
+
+test "a trial voyage lands in its true month, in any year and even after the game's end" {
+  month = each(0, 10, 40, 119)
+  var ship = Ship(:sloop)
+  ship.plan.to = :calcutta
+  expect ship.trial_voyage(store_of(120_000), fair(month), :fair).month == month + 5
 }
