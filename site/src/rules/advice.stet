@@ -178,8 +178,7 @@ fn for_port(game: Game, port: Port) -> Advice? {
     }
   }
 
-  // A few blocks aren't worth the trouble of keeping.
-  if port.stack.pounds() < 20 * block_pounds { return none }
+  if not port.is_worth_packing() { return none }
   if port.building == :quay and game.refusal(:build(town)) is none { return :build_shed(town) }
   if port.has_agent { return none }
   if is_sprawling(port) { return :restack(town) }
@@ -189,6 +188,6 @@ fn for_port(game: Game, port: Port) -> Advice? {
 // Whether restacking would hide over a tenth of the faces.
 fn is_sprawling(take port: Port) -> Bool {
   faces = port.stack.exposed_faces()
-  port.restack(port.stack.room.snug_footprint(port.stack.pounds().ceil_div(block_pounds)))
+  port.restack(port.stack.snug_footprint_in(port.stack.room))
   port.stack.exposed_faces() * 10 < faces * 9
 }

@@ -67,6 +67,12 @@ test "the clerk suggests samples once a habit is broken, and a price once it's t
   expect advice_for(game) == advice
 }
 
+test "the clerk has you look after 20 tons, but not a pound less" {
+  (pounds, advice) = each((40_000, Advice.restack(:boston)), (39_999, Advice.sail(0)))
+  game = after(Game(1), [:cut(1), :restack(:boston, Footprint { length: 9, width: 1 })])
+  expect advice_for(melted_to(game, pounds)) == advice
+}
+
 test "the clerk doesn't urge a new ship in the game's last month" {
   var game = with_cash(Game(1), 100_500)
   for _ in 0..119 { game.pass_month() }

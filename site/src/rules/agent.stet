@@ -6,8 +6,6 @@ import ./orders { agents_wage, crew_wages }
 import ./port { Dollars, Port }
 import ./stack { block_pounds }
 
-const least_worth_packing = 20 * block_pounds
-
 // Lets the town's agent work, if it has one. Returns what he takes from that cash.
 pub fn work(edit port: Port, cash: Dollars, date: Date) -> Dollars {
   claim is_only_minded(old port, port)
@@ -83,7 +81,7 @@ fn pack(edit port: Port, cash: Dollars, date: Date) -> Dollars {
     port.sawdust == :buried or cash - result - port.cost_of_sawdust() < 25
   }
 
-  if port.stack.pounds() < least_worth_packing or date.month >= final_month { return 0 }
+  if not port.is_worth_packing() or date.month >= final_month { return 0 }
   var spent = 0
   while port.takes_sawdust() and cash - spent - port.cost_of_sawdust() >= crew_wages {
     spent += port.cost_of_sawdust()

@@ -7,6 +7,8 @@ import ./room { Footprint, Room }
 import ./stack { Stack, block_pounds }
 import ./town { Town }
 
+const least_worth_packing = 20 * block_pounds
+
 pub type Dollars = Int where it >= 0
 
 pub table Building | label: Str  | room: Room                                | cost: Int {
@@ -52,6 +54,9 @@ pub fn Port.cost_of_sawdust(self) -> Int { @building.room.squares() / 3 }
 
 // Sawdust would blow off an open quay.
 pub fn Port.takes_sawdust(self) -> Bool { @building != :quay and @sawdust != :buried }
+
+// A few blocks aren't worth the trouble of keeping, to an agent or to the clerk.
+pub fn Port.is_worth_packing(self) -> Bool { @stack.pounds() >= least_worth_packing }
 
 pub fn Port.restack(edit self, footprint: Footprint) {
   @footprint = footprint

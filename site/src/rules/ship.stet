@@ -82,7 +82,7 @@ pub fn Ship.trade_for(edit self, rig: Rig) {
   claim @is_successor_of(old self, rig)
 
   if @plan.tons == @rig.room.blocks() { @plan.tons = rig.room.blocks() }
-  @hold.move_into(rig.room, rig.room.snug_footprint(@hold.pounds().ceil_div(block_pounds)))
+  @hold.move_into(rig.room, @hold.snug_footprint_in(rig.room))
   @rig = rig
 }
 
@@ -127,7 +127,7 @@ pub fn Ship.load_and_sail(edit self, edit store: Stack) {
 
   store.move_to(edit @hold, @pounds_to_load(), @rig.room.whole_floor())
   @loaded = @hold.pounds()
-  @hold.restack(@rig.room.snug_footprint(@loaded.ceil_div(block_pounds)))
+  @hold.restack(@hold.snug_footprint_in(@rig.room))
   @voyage = @plan
   @leg = :outbound
 }

@@ -201,6 +201,11 @@ pub fn Stack.restack(edit self, footprint: Footprint) {
   _ = @stow(@take_out(@pounds()), footprint)
 }
 
+// The footprint on which this much ice would stand snugly in that room.
+pub fn Stack.snug_footprint_in(self, room: Room) -> Footprint {
+  room.snug_footprint(@pounds().ceil_div(block_pounds))
+}
+
 // The footprint that would expose the fewest faces. Ties go to the greater area, and then to the
 // shorter length.
 pub fn Stack.best_footprint(self) -> Footprint {
