@@ -50,12 +50,14 @@ pub fn Warning.still_holds(self, game: Game) -> Bool {
   }
 }
 
-// The warnings that this month began with, whether or not they still hold.
-pub fn this_months(game: Game) -> List<Warning> { game.news.filter_map(warning_in) }
+// This month's warnings that no longer hold.
+pub fn answered(game: Game) -> List<Warning> {
+  game.news.filter_map(warning_in).filter(warning => not warning.still_holds(game))
+}
 
-// Those that still hold, in the order of the tabs.
+// This month's warnings that still hold, in the order of the tabs.
 pub fn unanswered(game: Game) -> List<Warning> {
-  this_months(game)
+  game.news.filter_map(warning_in)
     .filter(warning => warning.still_holds(game))
     .sorted_by(warning => Int(warning.town()))
 }
