@@ -3,6 +3,7 @@ import storage
 import extra/undo
 import ./rules/game { Game }
 import ./rules/orders { Order }
+import ./rules/shown_port { shown_ports }
 import ./rules/town { Town }
 
 const transition_ms = 700.0
@@ -14,9 +15,7 @@ pub var game: Game = @saved.found else new_game()
 pub live has_lost_save = @saved.is_unreadable and @game.month() == 0
 pub live company = @game.company
 pub live date = @game.date()
-
-// The company as this month's customers will find it. Its prices are the ones that are marked.
-pub live minded = @game.after_agents()
+pub live ports = shown_ports(@game)
 
 // The town whose port is on show.
 pub var town = Town.boston

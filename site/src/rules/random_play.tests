@@ -12,6 +12,7 @@ import ./overview { town_rows }
 import ./room { Footprint }
 import ./setups { with_cash }
 import ./ship { Plan, Rig }
+import ./shown_port { shown_ports }
 import ./town { Town }
 import ./warnings { warning_in }
 
@@ -112,7 +113,7 @@ test "the table of towns has every pound of ice, and marks the prices that are t
   seed: Int,
 ) {
   each_month(seed, (before, after) => {
-    rows = town_rows(before.company, before.after_agents())
+    rows = town_rows(shown_ports(before), before.company.ships)
     expect rows.sum(row => row.in_store + row.aboard) == before.company.remaining()
     expect rows.map(row => row.pricing) == after.company.ports.map(port => port.market.pricing)
   })

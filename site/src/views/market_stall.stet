@@ -5,6 +5,7 @@ import ../rules/stack { block_pounds }
 import ../rules/town { coolest_for_selling }
 import ../session
 import ../words { dollars, tons }
+import ./price_label { PriceLabel }
 
 table effect(pricing: Pricing) -> Str {
   :samples => "A quarter of the price. The curious try it, and the habit spreads fast."
@@ -12,8 +13,6 @@ table effect(pricing: Pricing) -> Str {
   :dear    => "Three customers in five pay 60% more. The rest drift away."
   :closed  => "Keeps your ice for a hotter month, while customers drift away."
 }
-
-fn marked_price(port: Port) -> Pricing { session.minded.port(port.town).market.pricing }
 
 fn outlook(port: Port, date: Date) -> Text {
   if session.game.is_over() { return "The books are closed." }
@@ -31,7 +30,7 @@ fn outlook(port: Port, date: Date) -> Text {
     return "It's {port.town.degrees(date)}°F, and nobody wants ice below {coolest_for_selling}°F."
   }
 
-  if marked_price(port) == :closed { return "You're keeping your ice, and selling none." }
+  if port.market.pricing == :closed { return "You're keeping your ice, and selling none." }
   "Nobody here has a use for ice. Try samples."
 }
 
@@ -49,16 +48,14 @@ pub view MarketStall(port: Port) {
     </div>
     <div class="segmented" role="group" aria-label="Price">
       for pricing in Pricing.all {
-        price = pricing.price(port.town, session.date)
         refusal = session.game.refusal(:set_pricing(port.town, pricing))
         <button
-          aria-pressed={marked_price(port) == pricing}
+          aria-pressed={port.market.pricing == pricing}
           disabled={refusal is not none}
           data-tip={refusal?.reason else effect(pricing)}
           on.click={session.give(:set_pricing(port.town, pricing))}
         >
-          {pricing.label}
-          if price > 0 { <span class="cost">" {dollars(price)}/ton"</span> }
+          <PriceLabel pricing={pricing} town={port.town}/>
         </button>
       }
     </div>

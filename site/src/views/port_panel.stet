@@ -13,7 +13,7 @@ import ./pond { Pond }
 import ./yard_canvas { YardCanvas }
 
 pub view PortPanel() {
-  live port = session.company.port(session.town)
+  live shown = session.ports[Int(session.town)]
 
   <section id="port" class="panel port" aria-label="Ports">
     <tabs.Tabs
@@ -28,9 +28,9 @@ pub view PortPanel() {
     <tabs.Panel id="ports">
       <YardCanvas key={session.town.name} town={session.town}/>
       if session.town == :boston and session.date.is_cutting_season() { <Pond/> }
-      <Agency key={session.town.name} port={@port}/>
-      <Store key={session.town.name} port={@port}/>
-      <MarketStall port={@port}/>
+      <Agency key={session.town.name} port={@shown.port}/>
+      <Store key={session.town.name} port={@shown.port} packed={@shown.packed}/>
+      <MarketStall port={@shown.port}/>
     </tabs.Panel>
   </section>
 }
@@ -42,7 +42,7 @@ view Agency(port: Port) {
   </div>
 }
 
-view Store(port: Port) {
+view Store(port: Port, packed: Port) {
   live melted = session.forecast.melted
 
   <section class="store" aria-label="The store">
@@ -60,17 +60,14 @@ view Store(port: Port) {
         <dd>{tons(@melted)}<small>" {percent(@melted, port.stack.pounds())}"</small></dd>
       </div>
     </dl>
-    <Stacking port={port}/>
+    <Stacking port={port} packed={packed}/>
     <Improvements port={port}/>
   </section>
 }
 
-view Stacking(port: Port) {
-  // Winter hides the cost of a sprawling stack, so this shows what the year's worst heat would do,
-  // once any agent has worked on it.
-  live minded = session.minded.port(port.town)
-  live stacked = if @minded.has_agent and not @minded.stack.is_empty() { @minded } else { port }
-  live melted_in_summer = @stacked.melt_at(port.town.hottest)
+view Stacking(port: Port, packed: Port) {
+  // Winter hides the cost of a sprawling stack, so this shows what the year's worst heat would do.
+  live melted_in_summer = packed.melt_at(port.town.hottest)
   live refusal = session.game.refusal(:restack(port.town, port.footprint))
 
   fn restack(length: Side, width: Side) {
@@ -97,7 +94,7 @@ view Stacking(port: Port) {
         "Ice is stacked within the chalk"
       } else {
         "At {port.town.hottest}°F it loses "
-        <b>{percent(@melted_in_summer, @stacked.stack.pounds())}</b>
+        <b>{percent(@melted_in_summer, packed.stack.pounds())}</b>
         " a month"
       }
     </p>

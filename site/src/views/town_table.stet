@@ -3,8 +3,9 @@ import extra/data_table
 import ../rules/overview { TownRow, town_rows }
 import ../rules/town { Town }
 import ../session
-import ../words { dollars, tons }
+import ../words { tons }
 import ./agent_switch { AgentSwitch, wage_label }
+import ./price_label { PriceLabel }
 
 // The port may be a long way up the page.
 action open_port(town: Town) {
@@ -26,7 +27,7 @@ pub view TownTable() {
     data_table.column("pricing", "Price", sortable: false),
     data_table.column("agent", "Agent", has_data: false),
   ]
-  live rows = town_rows(session.company, session.minded)
+  live rows = town_rows(session.ports, session.company.ships)
   live table = data_table.table(@rows, row => Text(row.town.name), @columns)
 
   <section class="panel towns" aria-label="All the towns">
@@ -41,7 +42,6 @@ pub view TownTable() {
 
 view Cell(row: TownRow, field: Str) {
   live town = row.town
-  live price = row.pricing.price(@town, session.date)
 
   match field {
     "town" => <button class="link" aria-label="Open {@town.label}" on.click={open_port(@town)}>
@@ -50,10 +50,7 @@ view Cell(row: TownRow, field: Str) {
     "in_store" => "{tons(row.in_store)}"
     "aboard" => "{tons(row.aboard)}"
     "demand" => "{tons(row.demand)}"
-    "pricing" => {
-      {row.pricing.label}
-      if @price > 0 { <span class="cost">" {dollars(@price)}/ton"</span> }
-    }
+    "pricing" => <PriceLabel pricing={row.pricing} town={@town}/>
     else => <AgentSwitch town={@town} aria-label="Agent in {@town.label}, {wage_label}"/>
   }
 }

@@ -7,7 +7,6 @@ import ../pictures/scenery { draw_scenery }
 import ../pictures/tongs { draw_carried_block, draw_pointed_pile }
 import ../pictures/yard { draw_yard }
 import ../rules/orders { Refusal }
-import ../rules/port { Port }
 import ../rules/town { Town }
 import ../session
 import ../words { tons }
@@ -17,8 +16,7 @@ pub view YardCanvas(town: Town) {
   var cursor: (Int, Int)? = none  // Where the arrow keys are on the floor.
   var lifted: Int? = none
 
-  // The customers in the picture buy at the marked price.
-  live port = Port { ..session.company.port(town), market: session.minded.port(town).market }
+  live port = session.ports[Int(town)].port
   live pointed = match (@cursor, @pointer) {
     (some((x, y)), _) => @port.stack.room.square_at(x, y)
     (none, some(point)) => square_under(@port.stack, point)
