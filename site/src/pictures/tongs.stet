@@ -5,13 +5,22 @@ import ./ice { draw_block, ice_shades }
 import ./isometric { Camera, in_blocks, yard_height, yard_width }
 import ./pen { Pen, amber, ice_white, ink }
 
-pub fn draw_pointed_pile(pen: Pen, stack: Stack, square: Int, hint: Str) {
+pub type Tongs = over_pile(square: Int, hint: Text) | carrying(from: Int, to: Int)
+
+pub fn draw_tongs(pen: Pen, stack: Stack, tongs: Tongs) {
+  match tongs {
+    :over_pile(square, hint) => draw_pointed_pile(pen, stack, square, hint)
+    :carrying(from, to) => draw_carried_block(pen, stack, from, to)
+  }
+}
+
+fn draw_pointed_pile(pen: Pen, stack: Stack, square: Int, hint: Str) {
   mark_top(pen, stack, square, amber)
   faces = stack.faces_at(square).with_noun("face", "faces")
   caption(pen, "{tons(stack.piles[square])}, {faces} exposed. {hint}")
 }
 
-pub fn draw_carried_block(pen: Pen, stack: Stack, from: Int, to: Int) {
+fn draw_carried_block(pen: Pen, stack: Stack, from: Int, to: Int) {
   mark_top(pen, stack, from, amber)
   mark_top(pen, stack, to, if stack.can_move_block(from, to) { ink } else { "#d8402a" })
   camera = Camera(stack.room)
