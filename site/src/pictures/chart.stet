@@ -7,8 +7,8 @@ import ../rules/company { Company }
 import ../rules/port { Port }
 import ../rules/town { Town }
 import ./geography { chart_height, chart_width, coasts, lane_to, place_of, project }
-import ./isometric { in_blocks }
 import ./pen { Pen, Point, amber, blend, ice_white, ink, scatter, square_around }
+import ./scale { ice_side, in_blocks }
 import ./ships { draw_fleet }
 
 pub fn draw_chart(
@@ -76,8 +76,6 @@ fn draw_land(pen: Pen, date: Date) {
 }
 
 fn demand_radius(tons: F64) -> F64 { tons.sqrt() * 3.0 }
-
-pub fn ice_side(tons: F64) -> F64 { tons.sqrt() * 1.4 }
 
 fn draw_town(pen: Pen, before: Port, port: Port, progress: F64) {
   place = place_of(port.town)

@@ -6,8 +6,8 @@ import ../rules/game { Entry, Game }
 import ../rules/ship { Landing }
 import ../rules/town { Town }
 import ../words { tons }
-import ./isometric { in_blocks }
 import ./pen { Pen, Point, amber, ice_white, ink, meltwater }
+import ./scale { in_blocks }
 
 pub const chronicle_width = 1200.0
 pub const chronicle_height = 400.0

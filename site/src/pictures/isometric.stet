@@ -1,7 +1,8 @@
 // Where a room's blocks fall in the picture of a yard, and which pile is under the pointer.
 import ../rules/room { Room }
-import ../rules/stack { Stack, block_pounds }
+import ../rules/stack { Stack }
 import ./pen { Point }
+import ./scale { in_blocks }
 
 pub const yard_width = 560.0
 pub const yard_height = 320.0
@@ -36,8 +37,6 @@ pub fn Camera.above(self, room: Room, square: Int, z: F64) -> Point {
   (x, y) = room.position(square)
   @at(F64(x) + 0.5, F64(y) + 0.5, z)
 }
-
-pub fn in_blocks(pounds: Int) -> F64 { F64(pounds) / F64(block_pounds) }
 
 // Later squares are drawn over earlier ones, so they're tried first.
 pub fn square_under(stack: Stack, point: Point) -> Int? {

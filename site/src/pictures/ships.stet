@@ -1,10 +1,9 @@
 // Draws the fleet on the chart. A white cargo sinks inside the blue shape of what was loaded.
 import browser
 import ../rules/ship { Ship }
-import ./chart { ice_side }
 import ./geography { along_lane, distance, place_of }
-import ./isometric { in_blocks }
 import ./pen { Pen, Point, blend, ice_white, meltwater }
+import ./scale { ice_side, in_blocks }
 
 pub fn draw_fleet(pen: Pen, before: [Ship], ships: [Ship], progress: F64) {
   for berth, ship in ships {

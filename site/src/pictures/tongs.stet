@@ -2,8 +2,9 @@
 import ../rules/stack { Stack }
 import ../words { tons }
 import ./ice { draw_block, ice_shades }
-import ./isometric { Camera, in_blocks, yard_height, yard_width }
+import ./isometric { Camera, yard_height, yard_width }
 import ./pen { Pen, amber, ice_white, ink }
+import ./scale { in_blocks }
 
 pub type Tongs = over_pile(square: Int, hint: Text) | carrying(from: Int, to: Int)
 

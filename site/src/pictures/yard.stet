@@ -5,8 +5,9 @@ import ../rules/port { Port }
 import ../rules/room { Room }
 import ./figures { draw_customers }
 import ./ice { Cuboid, Shades, draw_cuboid, draw_stack }
-import ./isometric { Camera, in_blocks }
+import ./isometric { Camera }
 import ./pen { Pen, blend, mix, scatter }
+import ./scale { in_blocks }
 
 // The floor reaches this far beyond the squares.
 const margin = 0.25

@@ -1,9 +1,9 @@
 // The month's news and the clerk's advice, put into words.
 import ../rules/advice { Advice, advice_for }
 import ../rules/headlines { Headline, headlines }
+import ../rules/titles { kings_fortune }
 import ../session
 import ../words { dollars, listed, ship_name, tons }
-import ./ending { kings_fortune }
 
 pub view Bulletin() {
   <div class="bulletin">

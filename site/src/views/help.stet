@@ -1,8 +1,8 @@
 import widgets/dialog
 import widgets/shortcuts { Command }
 import ../rules/orders { agents_wage, crew_wages }
+import ../rules/titles { kings_fortune }
 import ../words { dollars }
-import ./ending { kings_fortune }
 
 pub type Shortcut = next_month | run | undo | help
 
