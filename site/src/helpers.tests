@@ -88,3 +88,9 @@ pub fn point_at(tab: BrowserTab, canvas: Str, point: Point) {
   (x, y) = on_screen(tab, canvas, point)
   tab.point_at(css(canvas), x, y)
 }
+
+// In Boston's icehouse the middle square is at (280, 206), and a block is 18.4 high.
+pub fn on_middle_pile(blocks: Int) -> Point { (280.0, 206.0 - 18.4 * F64(blocks)) }
+
+// The front corner of the floor is four squares from the middle along each side.
+pub const front_corner = (280.0, 288.0)

@@ -1,10 +1,7 @@
 import test_tabs { BrowserTab, css, open_tab, wait }
-import ../helpers { color_at, faces, point_at, white }
+import ../helpers { color_at, faces, front_corner, on_middle_pile, point_at, white }
 
 with test_tabs
-
-// In Boston's icehouse the middle square is at (280, 206), and a block is 18.4 high.
-fn on_middle_pile(blocks: Int) -> (F64, F64) { (280.0, 206.0 - 18.4 * F64(blocks)) }
 
 // This stacks 100 blocks, five by five and four high.
 fn with_cube() -> BrowserTab {
@@ -26,9 +23,6 @@ test "the stack is drawn to its height, and blushes when it starts to melt" {
   wait(2s)
   expect 200 < color_at(tab, "#yard", on_middle_pile(4)).b < white.b
 }
-
-// The front corner of the floor is four squares from the middle along each side.
-const front_corner = (280.0, 288.0)
 
 fn carry(tab: BrowserTab, from: Point, to: Point) {
   point_at(tab, "#yard", from)

@@ -1,3 +1,4 @@
+import ../helpers { front_corner, on_middle_pile }
 import ../rules/game { Game }
 import ../rules/room { Footprint }
 import ../rules/setups { after }
@@ -9,16 +10,13 @@ fn boston(has_agent: Bool = false) -> Port {
   game.company.port(:boston)
 }
 
-const middle_pile = (280.0, 206.0)
-const front_corner = (280.0, 288.0)
-
 test "the pointer marks a pile but no bare floor, unless it carries a block there" {
   port = boston()
   var hand = Hand()
   expect tongs_for(hand, port) is none
   hand.point_at(front_corner)
   expect tongs_for(hand, port) is none
-  hand.point_at(middle_pile)
+  hand.point_at(on_middle_pile(5))
   hand.lift(port)
   expect tongs_for(hand, port) == :over_pile(40, "Drag to move a block.")
   hand.point_at(front_corner)
@@ -47,7 +45,7 @@ test "in an agent's town, the hint says that the ice is his to stack" {
   port = boston(has_agent: true)
   reason = "Your agent here sets the price and stacks the ice."
   var hand = Hand()
-  hand.point_at(middle_pile)
+  hand.point_at(on_middle_pile(5))
   hand.lift(port)
   expect tongs_for(hand, port) == :over_pile(40, reason)
   hand.point_at(front_corner)
